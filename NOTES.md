@@ -1,0 +1,19 @@
+# Notes
+
+## Open questions about the spec
+- **Which angle is the "phase angle"?** The spec's (1 − cos)/2 only works for an angle that is 0° at
+  new moon and 180° at full, so that is the one used here. Almanacs give that name to 180° minus it.
+  A given elongation is taken as this angle. For a date it comes from the Sun–Moon–Earth triangle,
+  which differs from the elongation by up to 0.15°, so that the fraction agrees with an almanac's.
+- **Is age 29 a new moon?** Each name has one unbroken run, and the last name wraps around to the new
+  moon, so 29 is taken to be Waning Crescent, right up to the moment of new moon.
+
+## Rules that must always hold
+1. The share of the disk's pixels that are lit is (1 − cos phase angle)/2, to within one row of pixels.
+2. The terminator is a half-ellipse whose half-width is the radius times |cos phase angle|, and the
+   lit side faces the way of the bright limb's angle.
+3. Earthshine is never brighter than the darkest lit pixel, and with it turned off there is none.
+4. The phase name depends only on the whole age, from 0 to 29 days. Each of the eight names has one
+   unbroken run of ages, and the last name wraps around to the new moon.
+5. The moon for a date is the one in the sky then: its fraction, age and bright limb agree with an
+   almanac's, and its name never contradicts its picture.
