@@ -1,0 +1,66 @@
+// How the moon looks from the Earth at one moment.
+import extra/space
+import ./age { Age, PhaseName }
+
+// The mean time from one new moon to the next.
+pub const mean_lunation_days = 29.530588861
+
+pub type Degrees = F64 where 0.0 <= it < 360.0
+
+// Returns the same direction as an angle within one turn.
+pub fn within_turn(degrees: F64) -> Degrees {
+  require degrees.is_finite()
+
+  // A tiny negative angle rounds up to a whole turn.
+  reduced = degrees.floor_mod(360)
+  if reduced == 360 { 0 } else { reduced }
+}
+
+pub data Phase {
+  // 0 at new moon, 90 at first quarter, 180 at full moon and 270 at last quarter.
+  angle: Degrees,
+  // The direction of the middle of the bright limb, from north through east.
+  limb: Degrees,
+  age: Age,
+}
+
+// With no date to go by, the age is that of a moon that moves at its mean speed. Unless `limb` says
+// otherwise, the sun is due west of a waxing moon and due east of a waning one.
+pub fn Phase.from_elongation(elongation: Degrees, limb: Degrees? = none) -> Phase {
+  Phase {
+    angle: elongation,
+    limb: limb else if elongation <= 180 { 270.0 } else { 90.0 },
+    age: Age.from_days(elongation / 360 * mean_lunation_days)
+      else panic("a lunation is under 30 days"),
+  }
+}
+
+// The cosine of the phase angle, which is exactly 0 at the quarters.
+pub fn Phase.cosine(self) -> F64 { space.direction_from_degrees<F64>(@angle).x }
+
+pub fn Phase.lit_fraction(self) -> F64 { (1 - @cosine()) / 2 }
+
+pub fn Phase.name(self) -> PhaseName { age.name_at(@age.whole_days()) }
+
+// The lit fraction and the age, as in "50.0% lit, 7.3 days old".
+pub fn Phase.figures(self) -> Text {
+  "{(@lit_fraction() * 100).to_fixed(1)}% lit, {@age} days old"
+}
+
+test "the lit fraction at well-known angles" {
+  (elongation, fraction) = each((0.0, 0.0), (60.0, 0.25), (90.0, 0.5), (180.0, 1.0), (240.0, 0.75))
+  expect Phase.from_elongation(elongation).lit_fraction() == fraction
+}
+
+test "an angle is brought within one turn" {
+  expect within_turn(-90) == 270
+  expect within_turn(360) == 0
+  expect within_turn(725) == 5
+  expect within_turn(-1e-20) == 0
+}
+
+test "a crescent is less than half lit, and a gibbous moon more" (elongation: Degrees) {
+  phase = Phase.from_elongation(elongation)
+  if phase.name() is :waxing_crescent | :waning_crescent { expect phase.lit_fraction() < 0.5 }
+  if phase.name() is :waxing_gibbous | :waning_gibbous { expect phase.lit_fraction() > 0.5 }
+}
