@@ -1,5 +1,5 @@
 // These tests run the real main on a simulated machine.
-import server/scenarios { CommandResult, run_command }
+import server/scenarios { CommandResult, read_file_bytes, run_command }
 
 fn with_tool(scene: fn()) { scenarios.run(main, autostart: false, scene) }
 
@@ -33,6 +33,43 @@ test "an elongation has to be a finite number" with scenarios {
   with_tool(() => {
     for word in ["half", "nan", "inf", "1e999"] {
       expect_refusal("elongation {word}", "has to be a number")
+    }
+  })
+}
+
+fn picture(arguments: Str, name: Str) -> List<u8> {
+  expect run_command("{arguments} --out {name}").exit_code == 0
+  read_file_bytes(name) else panic("no picture was saved")
+}
+
+// The red of each of a two-pixel disk's pixels, from top left to bottom right.
+fn tiny_disk(arguments: Str) -> List<u8> {
+  file = picture("{arguments} --size 2", "moon.ppm")
+  pixels = file.strip_prefix("P6\n4 4\n255\n") else panic("the header is wrong")
+  [5, 6, 9, 10].map(index => pixels[index * 3])
+}
+
+test "the options reach the picture" with scenarios {
+  with_tool(() => {
+    expect tiny_disk("elongation 90") == [30, 232, 30, 232]
+    expect tiny_disk("elongation 270") == [232, 30, 232, 30]
+    expect tiny_disk("elongation 90 --limb 0") == [232, 232, 30, 30]
+    expect tiny_disk("elongation 90 --limb -180") == [30, 30, 232, 232]
+    expect tiny_disk("elongation 90 --no-earthshine") == [0, 232, 0, 232]
+    expect picture("elongation 90", "MOON.PPM").starts_with("P6\n480 480\n")
+  })
+}
+
+test "a picture that can't be made is reported" with scenarios {
+  with_tool(() => {
+    expect_refusal("elongation 90 --size 0", "has to be from 1 to 65535")
+    expect_refusal("elongation 90 --size 65536", "has to be from 1 to 65535")
+    expect_refusal("elongation 90 --limb nan", "has to be a number")
+    expect_refusal("elongation 90 -o moon.png", "--out has to end in")
+    expect read_file_bytes("moon.png") is none
+    expect run_command("elongation 90 -o missing/moon.ppm") == CommandResult {
+      exit_code: 1,
+      stderr: "moon: \"missing/moon.ppm\": no such file or folder\n",
     }
   })
 }

@@ -6,3 +6,8 @@ set -eu
 echo 'elongation 90: First Quarter, 50.0% lit, 7.3 days old' | diff - lines
 
 "$PROGRAM" --help | grep -q usage
+
+# A poster: 4,800 pixels square, after a header of 17 bytes.
+"$PROGRAM" elongation 130 --limb 300 --size 4000 --out poster.ppm > /dev/null
+test "$(wc -c < poster.ppm)" -eq $((17 + 4800 * 4800 * 3))
+rm poster.ppm

@@ -1,0 +1,67 @@
+import ./phase { Degrees, Phase }
+import ./strip { Moon }
+
+fn strip_of(angles: [Degrees], limb: Degrees?, diameter: Int, has_earthshine: Bool) -> Strip {
+  moons = angles.map(angle => Moon { label: "", phase: Phase.from_elongation(angle, limb) })
+  Strip { moons, diameter, has_earthshine }
+}
+
+// Checks the header, and returns the red, green and blue bytes that follow it.
+fn pixels_of(strip: Strip, width: Int, height: Int) -> List<u8> {
+  var file = List<u8>()
+  write(strip, piece => file.extend(piece))
+  pixels = file.strip_prefix("P6\n{width} {height}\n255\n") else panic("the header is wrong")
+  expect pixels.size == width * height * 3
+  copy pixels
+}
+
+test "moons are drawn from left to right, each in its own cell" {
+  pixels = pixels_of(strip_of([45, 180, 270], none, 8, true), 30, 10)
+  var sketch = List<Text>()
+  for row in pixels.chunks(90) {
+    sketch.push(
+      row.chunks(3)
+        .map(rgb => {
+          if rgb[0] > 100 { "#" } else if rgb[0] > 0 { "-" } else { "." }
+        })
+        .join("")
+    )
+  }
+
+  expect sketch == [
+    "..............................",
+    "...---#......####......##--...",
+    "..-----#....######....###---..",
+    ".-------#..########..####----.",
+    ".-------#..########..####----.",
+    ".-------#..########..####----.",
+    ".-------#..########..####----.",
+    "..-----#....######....###---..",
+    "...---#......####......##--...",
+    "..............................",
+  ]
+}
+
+// With earthshine off, the pixels that aren't black are the lit ones. Turning it on shows the rest.
+test "the file has the right lit share, and earthshine is darker than every lit pixel" (
+  angle: Degrees,
+  limb: Degrees,
+) {
+  plain = pixels_of(strip_of([angle], limb, 40, false), 48, 48)
+  shining = pixels_of(strip_of([angle], limb, 40, true), 48, 48)
+  var lit = List<u8>(), earthlit = List<u8>()
+  for at in 0..plain.size by 3 {
+    pixel = shining[at..at + 3]
+    if plain[at..at + 3].any(byte => byte > 0) {
+      expect pixel == plain[at..at + 3]
+      lit.extend(pixel)
+    } else if pixel.any(byte => byte > 0) {
+      earthlit.extend(pixel)
+    }
+  }
+
+  disk_pixels = 1264
+  expect (lit.size + earthlit.size) / 3 == disk_pixels
+  expect (F64(lit.size / 3) - F64(disk_pixels) * (1 - angle.to_radians().cos()) / 2).abs() <= 40
+  if earthlit.max() is some(brightest) and lit.min() is some(darkest) { expect brightest < darkest }
+}
