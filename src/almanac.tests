@@ -1,0 +1,81 @@
+import time
+import ./age { PhaseName }
+
+fn moment_of(text: Str) -> Moment { time.parse(text) else panic("the time is valid") }
+
+test "the moon on 1992-04-12, from Meeus's example 48.a" {
+  moon = phase_at(moment_of("1992-04-11T23:59:01Z"))
+  expect (moon.angle - (180 - 69.0756)).abs() < 0.02
+  expect (moon.lit_fraction() - 0.6786).abs() < 0.0002
+  expect (moon.limb - 285.0).abs() < 0.1
+  expect moon.age == Age { tenths: 87 }  // New moon was at 05:01 on April 3.
+}
+
+test "the age starts again within five minutes of a published new moon" {
+  new_moon = moment_of(
+    each(
+      "1919-05-29T13:12:00Z",
+      "1977-02-18T03:37:00Z",
+      "1999-08-11T11:08:00Z",
+      "2000-01-06T18:14:00Z",
+      "2017-08-21T18:30:00Z",
+      "2024-04-08T18:21:00Z",
+      "2026-08-12T17:37:00Z",
+      "2027-01-07T20:24:00Z",
+    )
+  )
+  expect phase_at(new_moon - 5m).age.whole_days() == 29
+  expect phase_at(new_moon + 5m).age == Age { tenths: 0 }
+  expect phase_at(new_moon + 5m).lit_fraction() < 0.003
+  expect phase_at(new_moon + 10 * 24h - 5m).age == Age { tenths: 99 }
+  expect phase_at(new_moon + 10 * 24h + 5m).age == Age { tenths: 100 }
+}
+
+test "published quarters and full moons" {
+  (text, name, fraction) = each(
+    ("2024-01-04T03:30:00Z", PhaseName.last_quarter, 0.5013),
+    ("2024-01-18T03:52:00Z", PhaseName.first_quarter, 0.5013),
+    ("2024-04-15T19:13:00Z", PhaseName.first_quarter, 0.5013),
+    ("2044-01-21T23:47:00Z", PhaseName.last_quarter, 0.5013),
+    ("2018-07-27T20:20:00Z", PhaseName.full_moon, 1.0),
+    ("2025-03-14T06:55:00Z", PhaseName.full_moon, 1.0),
+  )
+
+  // The sun isn't infinitely far away, so a quarter moon is a little over half lit.
+  moon = phase_at(moment_of(text))
+  expect moon.name() == name
+  expect (moon.lit_fraction() - fraction).abs() < 0.0005
+}
+
+fn expect_consistent(moment: Moment) {
+  moon = phase_at(moment)
+  days = orbits.dynamical_days(moment)
+  expect lead_over_sun(days - days_since_new_moon(days)) < 0.0001
+
+  match moon.name() {
+    :new_moon => expect moon.lit_fraction() < 0.02
+    :waxing_crescent => expect 0 < moon.angle < 90
+    :first_quarter => expect 60 < moon.angle < 125
+    :waxing_gibbous => expect 90 < moon.angle < 180
+    :full_moon => expect moon.lit_fraction() > 0.9
+    :waning_gibbous => expect 180 < moon.angle < 270
+    :last_quarter => expect 235 < moon.angle < 300
+    :waning_crescent => expect 270 < moon.angle < 360
+  }
+
+  // Away from new and full, the sun is roughly west of a waxing moon and east of a waning one.
+  if 30 < moon.angle < 150 { expect (moon.limb - 270).abs() < 40 }
+  if 210 < moon.angle < 330 { expect (moon.limb - 90).abs() < 40 }
+}
+
+test "the name, the age and the picture agree through a 19-year cycle" {
+  start = moment_of("2020-01-01T00:00:00Z")
+  for step in 0..9800 { expect_consistent(start + 17h * step) }
+}
+
+test "they also agree from year 0 to year 9999" {
+  first = moment_of("0000-01-01T00:00:00Z")
+  for step in 0..9990 { expect_consistent(first + 8773h * step) }
+  expect_consistent(first - 24h)
+  expect_consistent(moment_of("9999-12-31T23:59:59Z") + 24h)
+}
