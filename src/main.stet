@@ -1,22 +1,32 @@
 // The command line. This is the only module that reaches the outside world.
 import cli
 import io
+import time
+import ./almanac
 import ./disk { Diameter }
+import ./nights { ClockTime, Night }
 import ./phase { Phase }
 import ./ppm
 import ./strip { Moon, Strip }
 
 // Prints the moon's phase name, lit fraction and age, and with --out draws it.
 data Options {
-  out: cli.File?,        // save a picture, as FILE.ppm
-  size: Diameter = 400,  // the disk's diameter
-  no_earthshine: Bool,   // leave the dark part black
+  out: cli.File?,       // save a picture, as FILE.ppm
+  size: Diameter?,      // a disk's diameter (by default 400 for one moon, 120 for several)
+  no_earthshine: Bool,  // leave the dark part black
   command: Command,
 }
 
 type Command =
-  // the moon at an elongation: 0 is new, 90 first quarter, 180 full
-  | elongation(degrees: F64, Limb)
+  | night(dates: Nights, DefaultTime)  // each night, as 2027-01-15 or 2027-01-15T21:30-05:00
+  | month(month: time.YearMonth, DefaultTime)  // every night of a month, such as 2027-01
+  | elongation(degrees: F64, Limb)  // 0 is new, 90 first quarter, 180 full, 270 last quarter
+
+type Nights = List<Night> where it.size > 0, "needs at least one date"
+
+data DefaultTime {
+  at: ClockTime = nights.evening,  // the time for a date that has none, in UTC or as 21:00-05:00
+}
 
 data Limb {
   limb: F64?,  // where the bright limb faces: 0 is up, 90 left, 180 down, 270 right
@@ -26,10 +36,19 @@ Options is cli.Cli {
   out as "-o --out FILE", size as "--size PIXELS", command as "COMMAND"
 }
 
+DefaultTime is cli.Cli { at as "--at TIME" }
 Limb is cli.Cli { limb as "--limb DEGREES" }
+
+fn moon_on(date: time.Date, at: ClockTime) -> Moon {
+  Moon { label: "{date} {at}", phase: almanac.phase_at(at.on(date)) }
+}
 
 fn Command.moons(self) -> List<Moon> {
   match self {
+    :night(dates, options) => dates.map(night => moon_on(night.date, night.at else options.at))
+    :month(month, options) => {
+      month.first_day().through(month.last_day()).map(date => moon_on(date, options.at))
+    }
     :elongation(degrees, options) => {
       elongation = phase.within_turn(degrees)
       limb = options.limb.map(angle => phase.within_turn(angle))
@@ -40,9 +59,10 @@ fn Command.moons(self) -> List<Moon> {
 
 fn main() -> u8 {
   options = cli.read<Options>("moon") catch e { return cli.report(e) }
+  moons = options.command.moons()
   strip = Strip {
-    moons: options.command.moons(),
-    diameter: options.size,
+    diameter: options.size else if moons.size == 1 { 400 } else { 120 },
+    moons,
     has_earthshine: not options.no_earthshine,
   }
 

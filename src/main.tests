@@ -73,3 +73,48 @@ test "a picture that can't be made is reported" with scenarios {
     }
   })
 }
+
+test "each night has a line, in the order given" with scenarios {
+  with_tool(() => {
+    expect_line(
+      "night 2027-01-15 1992-04-12T00:00 2027-01-15",
+      """
+        2027-01-15 21:00Z: First Quarter, 50.3% lit, 8.0 days old
+        1992-04-12 00:00Z: First Quarter, 67.9% lit, 8.7 days old
+        2027-01-15 21:00Z: First Quarter, 50.3% lit, 8.0 days old
+        """,
+    )
+
+    // New moon was at 20:24 UTC. --at is only for the date that has no time.
+    expect_line(
+      "night 2027-01-07T15:30 2027-01-07 --at 15:30-05:00",
+      """
+        2027-01-07 15:30Z: Waning Crescent, 0.1% lit, 29.6 days old
+        2027-01-07 15:30-05:00: New Moon, 0.1% lit, 0.0 days old
+        """,
+    )
+  })
+}
+
+test "a month is the list of its nights" with scenarios {
+  (month, days) = each(("2027-02", 28), ("2028-02", 29), ("0000-01", 31), ("9999-12", 31))
+  dates = List.filled_by(days, index => "{month}-{(index + 1).zero_pad(2)}").join(" ")
+  with_tool(() => {
+    lines = run_command("month {month} --at 23:00-08:00")
+    expect lines.stdout.lines().size == days
+    expect lines == run_command("night {dates} --at 23:00-08:00")
+
+    strip = picture("month {month} --size 10", "month.ppm")
+    expect strip.starts_with("P6\n{days * 12} 12\n")
+    expect strip == picture("night {dates} --size 10", "nights.ppm")
+  })
+}
+
+test "a date that doesn't exist is refused" with scenarios {
+  with_tool(() => {
+    expect_refusal("night", "needs at least one date")
+    expect_refusal("night 2027-01-15 2027-02-30", "must be a date")
+    expect_refusal("month 2027-13", "must be a year and month")
+    expect_refusal("month 2027-01 --at 9pm", "must be a time")
+  })
+}
