@@ -8,10 +8,11 @@ import ./nights { ClockTime, Night }
 import ./phase { Phase }
 import ./ppm
 import ./strip { Moon, Strip }
+import ./svg
 
 // Prints the moon's phase name, lit fraction and age, and with --out draws it.
 data Options {
-  out: cli.File?,       // save a picture, as FILE.ppm
+  out: cli.File?,       // save a picture, as FILE.svg or FILE.ppm
   size: Diameter?,      // a disk's diameter (by default 400 for one moon, 120 for several)
   no_earthshine: Bool,  // leave the dark part black
   command: Command,
@@ -57,6 +58,20 @@ fn Command.moons(self) -> List<Moon> {
   }
 }
 
+type Format = svg | ppm
+
+fn format_of(file_name: Str) -> Format? {
+  (_, extension) = file_name.cut_last('.')
+  Format.from_name((try extension).lower_ascii())
+}
+
+fn save(strip: Strip, format: Format, path: Path) {
+  match format {
+    :svg => io.save(path, svg.document(strip))
+    :ppm => io.save_with(path, add => ppm.write(strip, add))
+  }
+}
+
 fn main() -> u8 {
   options = cli.read<Options>("moon") catch e { return cli.report(e) }
   moons = options.command.moons()
@@ -67,13 +82,9 @@ fn main() -> u8 {
   }
 
   if options.out is some(file) {
-    if not file.text().lower_ascii().ends_with(".ppm") {
-      return cli.report(cli.invalid("moon", "--out has to end in .ppm"))
-    }
-
-    io.save_with(file.path(), add => ppm.write(strip, add)) catch e {
-      return io.report(1, "moon: {e}")
-    }
+    format = format_of(file.text())
+      else return cli.report(cli.invalid("moon", "--out has to end in .svg or .ppm"))
+    save(strip, format, file.path()) catch e { return io.report(1, "moon: {e}") }
   }
 
   for moon in strip.moons { Console.print(moon.line()) }

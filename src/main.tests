@@ -57,6 +57,7 @@ test "the options reach the picture" with scenarios {
     expect tiny_disk("elongation 90 --limb -180") == [30, 30, 232, 232]
     expect tiny_disk("elongation 90 --no-earthshine") == [0, 232, 0, 232]
     expect picture("elongation 90", "MOON.PPM").starts_with("P6\n480 480\n")
+    expect picture("elongation 90", "moon.svg").starts_with("<svg ")
   })
 }
 
@@ -65,7 +66,8 @@ test "a picture that can't be made is reported" with scenarios {
     expect_refusal("elongation 90 --size 0", "has to be from 1 to 65535")
     expect_refusal("elongation 90 --size 65536", "has to be from 1 to 65535")
     expect_refusal("elongation 90 --limb nan", "has to be a number")
-    expect_refusal("elongation 90 -o moon.png", "--out has to end in")
+    expect_refusal("elongation 90 -o moon.png", "--out has to end in .svg or .ppm")
+    expect_refusal("elongation 90 -o svg", "--out has to end in .svg or .ppm")
     expect read_file_bytes("moon.png") is none
     expect run_command("elongation 90 -o missing/moon.ppm") == CommandResult {
       exit_code: 1,

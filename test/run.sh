@@ -15,3 +15,6 @@ rm poster.ppm
 "$PROGRAM" month 2027-01 --out month.ppm > lines
 test "$(wc -l < lines)" -eq 31
 test "$(head -n 2 month.ppm | tail -n 1)" = '4464 144'
+
+"$PROGRAM" month 2027-01 --out month.svg | diff lines -
+test "$(grep -c '<path ' month.svg)" -eq 31
