@@ -79,3 +79,37 @@ test "they also agree from year 0 to year 9999" {
   expect_consistent(first - 24h)
   expect_consistent(moment_of("9999-12-31T23:59:59Z") + 24h)
 }
+
+// Finds when the moon's lead reaches `lead`, within a few days of `near`.
+fn moment_of_lead(lead: F64, near: Moment) -> Moment {
+  var moment = near
+  for _ in 0..8 {
+    overshoot = within_turn(lead_over_sun(orbits.dynamical_days(moment)) - lead + 180) - 180
+    seconds = overshoot / 360 * mean_lunation_days * 86_400
+    moment -= Duration.from_float_seconds(seconds) else panic("it's under a month")
+  }
+
+  moment
+}
+
+fn expect_named_moments(start: Moment, lunations: Int) {
+  var moment = moment_of_lead(0, start)
+  for _ in 0..lunations {
+    for (lead, name) in [
+      (90.0, PhaseName.first_quarter),
+      (180.0, :full_moon),
+      (270.0, :last_quarter),
+    ] {
+      moment = moment_of_lead(lead, moment + 7 * 24h)
+      expect phase_at(moment).name() == name
+    }
+
+    moment = moment_of_lead(0, moment + 7 * 24h)
+    expect phase_at(moment - 1m).name() == :waning_crescent
+    expect phase_at(moment + 1m).name() == :new_moon
+  }
+}
+
+test "for 80 years, each quarter, full moon and new moon has its own name when it happens" {
+  expect_named_moments(moment_of("2000-01-06T00:00:00Z"), 1000)
+}
