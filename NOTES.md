@@ -17,3 +17,18 @@
    unbroken run of ages, and the last name wraps around to the new moon.
 5. The moon for a date is the one in the sky then: its fraction, age and bright limb agree with an
    almanac's, and its name never contradicts its picture.
+
+## Other rules
+- A date's age is the real time since the last new moon. An elongation's age is that of a moon moving
+  at its mean speed. Both are rounded down to a tenth of a day, so the age shown always fits the name.
+- The quarters and the full moon each have three days, because the age at which they happen varies.
+  So a First Quarter can be from about 30% to 75% lit.
+- The view is from the Earth's center, with celestial north up. It isn't turned to an observer's
+  horizon, and shows no surface markings or eclipses.
+- Dates are Gregorian, from year 0 to 9999. An offset from UTC holds for the whole month, with no
+  daylight saving.
+- An angle outside 0° to 360° means the same direction, so an elongation of -90 is 270.
+- Nights are printed and drawn in the order given, repeats included.
+- A PPM's edges aren't smoothed, so that each pixel is plainly lit or unlit.
+- Earthshine is strongest at new moon, and fades to a quarter of that at full.
+- The picture replaces any file of its name. If it can't be saved, no lines are printed.
