@@ -26,6 +26,11 @@ pub table PhaseName | title: Str {
   waning_crescent   | "Waning Crescent"
 }
 
+// No two names are printed alike.
+claim every one: PhaseName, other: PhaseName {
+  if one.title == other.title { one == other }
+}
+
 // The moon's speed varies, so the quarters and the full moon come at different ages in different
 // months. Their runs are wide enough to hold every age at which they happen.
 pub table name_at(days: WholeDays) -> PhaseName {

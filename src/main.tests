@@ -1,5 +1,5 @@
 // These tests run the real main on a simulated machine.
-import server/scenarios { CommandResult, read_file_bytes, run_command }
+import server/scenarios { CommandResult, read_file, read_file_bytes, run_command }
 
 fn with_tool(scene: fn()) { scenarios.run(main, autostart: false, scene) }
 
@@ -118,5 +118,43 @@ test "a date that doesn't exist is refused" with scenarios {
     expect_refusal("night 2027-01-15 2027-02-30", "must be a date")
     expect_refusal("month 2027-13", "must be a year and month")
     expect_refusal("month 2027-01 --at 9pm", "must be a time")
+  })
+}
+
+// The table in README.md, by each name's last day.
+const documented_names: List<(Int, Text)> = [
+  (0, "New Moon"),
+  (5, "Waxing Crescent"),
+  (8, "First Quarter"),
+  (12, "Waxing Gibbous"),
+  (15, "Full Moon"),
+  (20, "Waning Gibbous"),
+  (23, "Last Quarter"),
+  (29, "Waning Crescent"),
+]
+
+test "at every age, a line and its caption have the name that README.md gives" with scenarios {
+  with_tool(() => {
+    var ages = Set<Int>()
+    for month in ["2027-01", "2027-02"] {
+      lines = run_command("month {month} --out month.svg").stdout.lines().map(line => "{line}")
+      image = read_file("month.svg") else panic("no picture was saved")
+      cells = image.split_text("<title>").list()[1..]
+      expect cells.size == lines.size
+
+      for index, line in lines {
+        (label, some(rest)) = line.cut_text(": ") else panic("the label is missing")
+        (name, some(figures)) = rest.cut_text(", ") else panic("the name is missing")
+        age = figures.words().get(2)?.to_float() else panic("the age is missing")
+        days = age.to_int() else panic("the age isn't finite")
+        expect documented_names.first_where(((last_day, _)) => days <= last_day)?.1 == name
+        ages.add(days)
+
+        expect cells[index].starts_with("{line}</title>")
+        for text in [name, label, figures] { expect cells[index].contains(">{text}</text>") }
+      }
+    }
+
+    expect ages.size == 30
   })
 }

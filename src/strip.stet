@@ -1,4 +1,5 @@
 // What a picture shows, whatever its format: one or more moons in a row, each in a square cell.
+import ./age
 import ./disk { Diameter }
 import ./phase { Phase }
 
@@ -7,7 +8,16 @@ pub data Moon {
   phase: Phase,
 }
 
-pub fn Moon.line(self) -> Text { "{@label}: {@phase.name().title}, {@phase.figures()}" }
+pub fn Moon.line(self) -> Text {
+  spec days = @phase.age.tenths / 10
+  spec tenth = @phase.age.tenths % 10
+  spec percent = ((1 - @phase.cosine()) / 2 * 100).to_fixed(1)
+
+  // The name is the one for the whole days that are printed beside it.
+  claim result == "{@label}: {age.name_at(days).title}, {percent}% lit, {days}.{tenth} days old"
+
+  "{@label}: {@phase.name().title}, {@phase.figures()}"
+}
 
 pub data Strip { moons: List<Moon>, diameter: Diameter, has_earthshine: Bool }
 
