@@ -7,7 +7,12 @@ pub data Age { tenths: Tenths }
 pub type Tenths = Int where 0 <= it <= 299
 
 // Rounds down, so that the age that's printed has the whole days that the name was chosen by.
-pub fn Age.from_days(days: F64) -> Age? { Age { tenths: try (days * 10).floor().to_int(0, 299) } }
+pub fn Age.from_days(days: F64) -> Age? {
+  claim if 0.0 <= days <= 29.99 { result is not none }
+  claim if result is some(age) { F64(age.tenths) <= days * 10 < F64(age.tenths) + 1 }
+
+  Age { tenths: try (days * 10).floor().to_int(0, 299) }
+}
 
 pub fn Age.whole_days(self) -> WholeDays { @tenths / 10 }
 

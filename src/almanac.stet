@@ -21,6 +21,7 @@ pub fn phase_at(moment: Moment) -> Phase {
   Phase {
     angle: within_turn(if lead_over_sun(days) < 180 { angle } else { -angle }),
     limb: bright_limb(moon, sun, days),
+    // test/lunations.stet shows that this panic isn't reached from year 0 to year 9999.
     age: Age.from_days(days_since_new_moon(days)) else panic("a lunation is under 30 days"),
   }
 }

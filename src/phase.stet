@@ -24,9 +24,51 @@ pub data Phase {
   age: Age,
 }
 
+// Whether someone who saw the moon at this phase angle would accept the name.
+spec fn fits(name: PhaseName, angle: F64) -> Bool {
+  match name {
+    :new_moon => angle < 15
+    :waxing_crescent => 0 < angle < 90
+    :first_quarter => 70 < angle < 110
+    :waxing_gibbous => 90 < angle < 180
+    :full_moon => 155 < angle < 205
+    :waning_gibbous => 180 < angle < 270
+    :last_quarter => 245 < angle < 295
+    :waning_crescent => 270 < angle
+  }
+}
+
+proof fn name_fits_mean_age(mean_age: Age, angle: Degrees) {
+  require -0.0001 < angle / 360 * 29.5306 - F64(mean_age.tenths) / 10 < 0.1001
+
+  claim fits(age.name_at(mean_age.whole_days()), angle)
+
+  spec tenths = mean_age.tenths
+  prove if tenths < 10 { angle < 15 }
+  prove if 10 <= tenths < 60 { 0 < angle < 90 }
+  prove if 60 <= tenths < 90 { 70 < angle < 110 }
+  prove if 90 <= tenths < 130 { 90 < angle < 180 }
+  prove if 130 <= tenths < 160 { 155 < angle < 205 }
+  prove if 160 <= tenths < 210 { 180 < angle < 270 }
+  prove if 210 <= tenths < 240 { 245 < angle < 295 }
+  prove if 240 <= tenths { 270 < angle }
+}
+
 // With no date to go by, the age is that of a moon that moves at its mean speed. Unless `limb` says
 // otherwise, the sun is due west of a waxing moon and due east of a waning one.
 pub fn Phase.from_elongation(elongation: Degrees, limb: Degrees? = none) -> Phase {
+  // Every elongation has an age under 30 days.
+  claim never panics
+
+  claim result.angle == elongation
+  claim if limb is some(given) { result.limb == given }
+
+  // The age is the elongation's share of a mean lunation, less at most a tenth of a day.
+  claim -0.0001 < elongation / 360 * 29.5306 - F64(result.age.tenths) / 10 < 0.1001
+
+  // The name never contradicts the picture.
+  claim fits(result.name(), elongation) by { name_fits_mean_age(result.age, elongation) }
+
   Phase {
     angle: elongation,
     limb: limb else if elongation <= 180 { 270.0 } else { 90.0 },
