@@ -93,3 +93,11 @@ test "a bright limb to the north is at the top, and one to the east is on the le
   expect crescent.surface_at_pixel(11, column, row) is :day(_)
   expect crescent.surface_at_pixel(11, 10 - column, 10 - row) is :night
 }
+
+// The proofs start from the ranges of Direction and Cosine, which are checked as a Disk is made.
+test "every twentieth of a degree makes a disk, with room to spare in its direction's length" {
+  for step in 0..7200 {
+    disk = disk_at(F64(step) / 20, F64(step) / 20)
+    expect (disk.sunward.length_squared() - 1).abs() <= 1e-15
+  }
+}

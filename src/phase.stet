@@ -6,6 +6,7 @@ import ./age { Age, PhaseName }
 pub const mean_lunation_days = 29.530588861
 
 pub type Degrees = F64 where 0.0 <= it < 360.0
+pub type Cosine = F64 where -1.0 <= it <= 1.0
 
 // Returns the same direction as an angle within one turn.
 pub fn within_turn(degrees: F64) -> Degrees {
@@ -78,7 +79,11 @@ pub fn Phase.from_elongation(elongation: Degrees, limb: Degrees? = none) -> Phas
 }
 
 // The cosine of the phase angle, which is exactly 0 at the quarters.
-pub fn Phase.cosine(self) -> F64 { space.direction_from_degrees<F64>(@angle).x }
+pub fn Phase.cosine(self) -> Cosine {
+  tested claim (result - @angle.to_radians().cos()).abs() <= 1e-14
+
+  space.direction_from_degrees<F64>(@angle).x
+}
 
 pub fn Phase.lit_fraction(self) -> F64 { (1 - @cosine()) / 2 }
 
