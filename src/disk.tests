@@ -31,6 +31,16 @@ test "the lit share is (1 - cos) / 2, to within a row" (
   expect_lit_share(diameter, angle, limb)
 }
 
+type LargeDiameter = Int where 121 <= it <= 500
+
+test "the lit share is right at larger sizes too" (
+  diameter: LargeDiameter,
+  angle: Degrees,
+  limb: Degrees,
+) {
+  expect_lit_share(diameter, angle, limb)
+}
+
 // The error is largest where the terminator runs along a line of pixels.
 test "the lit share is right all round the cycle, with the terminator along the grid" {
   for diameter in [1, 2, 3, 4, 5, 6, 7, 8, 9, 31, 32] {
