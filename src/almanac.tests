@@ -1,5 +1,6 @@
 import time
 import ./age { PhaseName }
+import ./sky_model { Sky, equatorial, gap, rough_sky }
 
 fn moment_of(text: Str) -> Moment { time.parse(text) else panic("the time is valid") }
 
@@ -63,6 +64,16 @@ fn expect_consistent(moment: Moment) {
     :waning_crescent => expect 270 < moon.angle < 360
   }
 
+  // Meeus's formula gives the same limb from the same places, whatever the phase.
+  tilt = orbits.obliquity(days)
+  place = orbits.moon_place(days)
+  sky = Sky {
+    sun: equatorial(orbits.sun_place(days).longitude, 0, tilt),
+    moon: equatorial(place.longitude, place.latitude, tilt),
+  }
+
+  expect gap(moon.limb, sky.bright_limb()) < 0.0001
+
   // Away from new and full, the sun is roughly west of a waxing moon and east of a waning one.
   if 30 < moon.angle < 150 { expect (moon.limb - 270).abs() < 40 }
   if 210 < moon.angle < 330 { expect (moon.limb - 90).abs() < 40 }
@@ -78,6 +89,17 @@ test "they also agree from year 0 to year 9999" {
   for step in 0..9990 { expect_consistent(first + 8773h * step) }
   expect_consistent(first - 24h)
   expect_consistent(moment_of("9999-12-31T23:59:59Z") + 24h)
+}
+
+test "from 1900 to 2100, the bright limb and the fraction agree with a second almanac's" {
+  start = moment_of("1900-01-01T00:00:00Z")
+  for step in 0..5000 {
+    moment = start + 351h * step
+    moon = phase_at(moment)
+    sky = rough_sky(moment)
+    expect gap(moon.limb, sky.bright_limb()) < sky.limb_tolerance()
+    expect (moon.lit_fraction() - sky.lit_fraction()).abs() < 0.005
+  }
 }
 
 // Finds when the moon's lead reaches `lead`, within a few days of `near`.
