@@ -1,4 +1,6 @@
 import ./phase { Degrees, Phase }
+import ./ppm
+import ./svg_viewer { Viewer }
 
 fn drawing(angles: [Degrees], limb: Degrees? = none, has_earthshine: Bool = true) -> Text {
   moons = angles.map(angle => Moon { label: "<label>", phase: Phase.from_elongation(angle, limb) })
@@ -46,4 +48,45 @@ test "each moon has its own cell and caption" {
   expect image.contains("translate(120 120)\">\n<title>&lt;label&gt;: Waxing Crescent")
   expect image.contains("translate(360 120)\">\n<title>&lt;label&gt;: Full Moon")
   expect image.contains(">25.0% lit, 4.9 days old</text>")
+}
+
+fn expect_same_as_ppm(strip: Strip) {
+  viewer = Viewer.open(document(strip))
+  var file = List<u8>()
+  ppm.write(strip, piece => file.extend(piece))
+  pixels = file.last_items(3 * strip.width() * strip.cell_size())
+
+  // A pixel whose center is on the terminator may have the color of either side. Between two of
+  // the gradient's stops a viewer draws a straight line, which is up to two bytes from the curve.
+  nudges = [(0.0, 0.0), (0.001, 0.0), (-0.001, 0.0), (0.0, 0.001), (0.0, -0.001)]
+  for index in 0..pixels.size / 3 {
+    x = F64(index % strip.width()) + 0.5
+    y = F64(index / strip.width()) + 0.5
+    pixel = pixels[3 * index..3 * index + 3]
+    expect nudges.any(((right, down)) => {
+      shown = viewer.color_at(x + right, y + down)
+      [0, 1, 2].all(channel => (Int(shown[channel]) - Int(pixel[channel])).abs() <= 2)
+    })
+  }
+}
+
+type SmallDiameter = Int where 1 <= it <= 40
+
+test "a viewer shows the PPM's pixels, with the same limb darkening" (
+  first: Phase,
+  second: Phase,
+  diameter: SmallDiameter,
+  has_earthshine: Bool,
+) {
+  moons = [first, second].map(phase => Moon { label: "", phase })
+  expect_same_as_ppm(Strip { moons, diameter, has_earthshine })
+}
+
+test "it does so at the default size, for a crescent, a gibbous and a full moon" {
+  phase = Phase.from_elongation(each(50.0, 230.0, 180.0), 293.0)
+  expect_same_as_ppm(Strip {
+    moons: [Moon { label: "", phase }],
+    diameter: 400,
+    has_earthshine: true,
+  })
 }
