@@ -1,5 +1,8 @@
 // These tests run the real main on a simulated machine.
+import time
 import server/scenarios { CommandResult, read_file, read_file_bytes, run_command }
+import ./sky_model { gap, rough_sky }
+import ./svg_viewer { Viewer }
 
 fn with_tool(scene: fn()) { scenarios.run(main, autostart: false, scene) }
 
@@ -156,5 +159,72 @@ test "at every age, a line and its caption have the name that README.md gives" w
     }
 
     expect ages.size == 30
+  })
+}
+
+// Checks a saved disk of 60 pixels, in its cell of 72, against a second almanac. `red_at` takes a
+// column and a row of the cell.
+fn expect_moon_of(moment: Moment, red_at: fn(Int, Int) -> u8) {
+  var lit = 0.0, on_disk = 0.0, north = 0.0, east = 0.0
+  for row in 0..72 {
+    for column in 0..72 {
+      red = red_at(column, row)
+      if red > 0 { on_disk += 1 }
+      if red > 100 {
+        lit += 1
+        north += 35.5 - F64(row)
+        east += 35.5 - F64(column)
+      }
+    }
+  }
+
+  sky = rough_sky(moment)
+  expect (lit - on_disk * sky.lit_fraction()).abs() <= 60
+
+  // The middle of the lit pixels is toward the sun. Close to new or full, too few pixels tell.
+  if 30 < sky.elongation() < 150 {
+    expect gap(east.atan2(north).to_degrees(), sky.bright_limb()) < 3
+  }
+}
+
+// Saves the strip in both formats, and checks its cells against the moments in order.
+fn expect_moons_of(arguments: Str, moments: [Moment]) {
+  width = 72 * moments.size
+  file = picture("{arguments} --size 60", "strip.ppm")
+  pixels = file.strip_prefix("P6\n{width} 72\n255\n") else panic("the header is wrong")
+  viewer = Viewer.open(picture("{arguments} --size 60", "strip.svg").utf8_lossy())
+  for index, moment in moments {
+    left = 72 * index
+    expect_moon_of(moment, (column, row) => pixels[3 * (row * width + left + column)])
+    expect_moon_of(moment, (column, row) => {
+      viewer.color_at(F64(left + column) + 0.5, F64(row) + 0.5)[0]
+    })
+  }
+}
+
+fn moment_of(text: Str) -> Moment { time.parse(text) else panic("the time is valid") }
+
+// These wax and wane in different seasons, so their limbs tilt both north and south.
+test "in a picture of some nights, each lit side faces the sun" with scenarios {
+  dates = ["2027-09-08", "2027-03-12", "2027-10-23", "2027-03-27", "1969-07-20", "2027-12-22"]
+  with_tool(() => {
+    expect_moons_of("night {dates.join(" ")}", dates.map(date => moment_of("{date}T21:00:00Z")))
+    expect_moons_of("night 2027-01-18T21:00-11:00", [moment_of("2027-01-19T08:00:00Z")])
+  })
+}
+
+test "in a picture of a month, each lit side faces the sun" with scenarios {
+  first = moment_of("2027-04-02T07:00:00Z")
+  with_tool(() => {
+    expect_moons_of("month 2027-04 --at 23:00-08:00", List.filled_by(30, day => first + 24h * day))
+  })
+}
+
+test "a picture replaces a longer file of its name" with scenarios {
+  name = each("moon.ppm", "moon.svg")
+  with_tool(() => {
+    fresh = picture("elongation 90 --size 2", name)
+    expect picture("month 2027-01 --size 10", name).size > fresh.size
+    expect picture("elongation 90 --size 2", name) == fresh
   })
 }
