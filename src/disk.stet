@@ -71,7 +71,7 @@ proof fn roots_are_near(a: F64, b: F64) {
 }
 
 pub fn Disk.surface_at(self, point: Point) -> Surface {
-  require point.x.is_finite(), point.y.is_finite()
+  proved require point.x.is_finite(), point.y.is_finite()
 
   claim @shows(result, point.x, point.y)
 

@@ -1,32 +1,70 @@
 // Draws a strip as a binary PPM.
 import ./disk { Disk }
 import ./light
+import ./phase { Phase }
 import ./strip { Strip }
+
+const sky = light.srgb_bytes(light.sky)
 
 // Passes the file to `add` a row of a cell at a time, so that a large picture needs little memory.
 pub fn write<E>(strip: Strip, add: fn([u8]) fails E) {
   add("P6\n{strip.width()} {strip.cell_size()}\n255\n")
 
-  sky = light.srgb_bytes(light.sky)
-  cells = strip.moons.map(moon => {
-    (Disk.new(moon.phase), light.srgb_bytes(light.night(moon.phase, strip.has_earthshine)))
-  })
-
-  first = -strip.margin()
-  end = strip.diameter + strip.margin()
+  cells = strip.moons.map(moon => Cell.new(strip, moon.phase))
   var pixels = List<u8>()
-  for row in first..end {
-    for (disk, night) in cells {
-      pixels.clear()
-      for column in first..end {
-        pixels.extend(match disk.surface_at_pixel(strip.diameter, column, row) {
-          :sky => sky
-          :night => night
-          :day(facing) => light.srgb_bytes(light.sunlight(facing))
-        })
-      }
-
+  for row in 0..strip.cell_size() {
+    for cell in cells {
+      cell.draw_row(edit pixels, strip, row)
       add(pixels)
     }
   }
+}
+
+// One moon's square of the picture. Its columns and rows count from its own top left.
+type Cell { disk: Disk, night: [u8; 3] }
+
+fn Cell.new(strip: Strip, moon: Phase) -> Cell {
+  claim identical(result.disk, Disk.new(moon))
+  claim result.night == light.srgb_bytes(light.night(moon, strip.has_earthshine))
+
+  Cell { disk: Disk.new(moon), night: light.srgb_bytes(light.night(moon, strip.has_earthshine)) }
+}
+
+// This is inline for speed, since it runs for every pixel.
+inline fn Cell.color_at(self, strip: Strip, column: Int, row: Int) -> [u8; 3] {
+  // The disk is in the middle of the cell, and each pixel has the color of what's there.
+  spec margin = (strip.cell_size() - strip.diameter) / 2
+  claim match @disk.surface_at_pixel(strip.diameter, column - margin, row - margin) {
+    :sky => result == [0, 0, 0]
+    :night => result == @night
+    :day(facing) => result == light.srgb_bytes(light.sunlight(facing))
+  }
+
+  match @disk.surface_at_pixel(strip.diameter, column - strip.margin(), row - strip.margin()) {
+    :sky => sky
+    :night => @night
+    :day(facing) => light.srgb_bytes(light.sunlight(facing))
+  }
+}
+
+// Replaces what `pixels` held.
+fn Cell.draw_row(self, edit pixels: List<u8>, strip: Strip, row: Int) {
+  claim pixels.size == 3 * strip.cell_size()
+  claim every at in 0..strip.cell_size() {
+    if @color_at(strip, at, row) returns color { has_color(pixels, at, color) }
+  }
+
+  pixels.clear()
+  for column in 0..strip.cell_size() {
+    invariant pixels.size == 3 * column
+    invariant every at in 0..column {
+      if @color_at(strip, at, row) returns color { has_color(pixels, at, color) }
+    }
+
+    pixels.extend(@color_at(strip, column, row))
+  }
+}
+
+spec fn has_color(pixels: [u8], at: Int, color: [u8; 3]) -> Bool {
+  every channel in 0..3 { pixels.get(3 * at + channel) == color[channel] }
 }

@@ -1,4 +1,4 @@
-import ./phase { Degrees, Phase }
+import ./phase { Degrees }
 import ./strip { Moon }
 
 fn strip_of(angles: [Degrees], limb: Degrees?, diameter: Int, has_earthshine: Bool) -> Strip {
