@@ -45,6 +45,8 @@ proof fn name_fits_mean_age(mean_age: Age, angle: Degrees) {
   claim fits(age.name_at(mean_age.whole_days()), angle)
 
   spec tenths = mean_age.tenths
+
+  // One step for each name, from New Moon.
   prove if tenths < 10 { angle < 15 }
   prove if 10 <= tenths < 60 { 0 < angle < 90 }
   prove if 60 <= tenths < 90 { 70 < angle < 110 }
@@ -52,7 +54,7 @@ proof fn name_fits_mean_age(mean_age: Age, angle: Degrees) {
   prove if 130 <= tenths < 160 { 155 < angle < 205 }
   prove if 160 <= tenths < 210 { 180 < angle < 270 }
   prove if 210 <= tenths < 240 { 245 < angle < 295 }
-  prove if 240 <= tenths { 270 < angle }
+  prove if 240 <= tenths { 270 < angle }  // The last run ends with the turn.
 }
 
 // With no date to go by, the age is that of a moon that moves at its mean speed. Unless `limb` says

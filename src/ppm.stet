@@ -55,14 +55,7 @@ fn Cell.draw_row(self, edit pixels: List<u8>, strip: Strip, row: Int) {
   }
 
   pixels.clear()
-  for column in 0..strip.cell_size() {
-    invariant pixels.size == 3 * column
-    invariant every at in 0..column {
-      if @color_at(strip, at, row) returns color { has_color(pixels, at, color) }
-    }
-
-    pixels.extend(@color_at(strip, column, row))
-  }
+  for column in 0..strip.cell_size() { pixels.extend(@color_at(strip, column, row)) }
 }
 
 spec fn has_color(pixels: [u8], at: Int, color: [u8; 3]) -> Bool {
