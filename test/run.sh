@@ -18,3 +18,7 @@ test "$(head -n 2 month.ppm | tail -n 1)" = '4464 144'
 
 "$PROGRAM" month 2027-01 --out month.svg | diff lines -
 test "$(grep -c '<path ' month.svg)" -eq 31
+
+# The largest size, as an SVG, since its PPM would take 18 GB. The radius times cos 60 is 16,383.75.
+"$PROGRAM" elongation 60 --size 65535 --out largest.svg > /dev/null
+grep -q ' A 16383.75 32767.5 0 0 0 0 -32767.5 Z' largest.svg
