@@ -1,5 +1,6 @@
 // These tests run the real main on a simulated machine.
 import time
+import unix
 import server/scenarios { CommandResult, read_file, read_file_bytes, run_command }
 import ./sky_model { gap, rough_sky }
 import ./svg_viewer { Viewer }
@@ -226,5 +227,44 @@ test "a picture replaces a longer file of its name" with scenarios {
     fresh = picture("elongation 90 --size 2", name)
     expect picture("month 2027-01 --size 10", name).size > fresh.size
     expect picture("elongation 90 --size 2", name) == fresh
+  })
+}
+
+fn saved_names() -> List<Text> {
+  scenarios.main_host().edit_disk(disk => disk.files.keys().map(name => "{name}"))
+}
+
+// Each sync takes a second here, so the signal comes at each stage of the save in turn.
+test "a save that's stopped leaves a whole picture, and no other file" with scenarios {
+  name = each("moon.ppm", "moon.svg")
+  signal = each(unix.SignalKind.int, :term, :hup)
+  delay = each(500ms, 1500ms)
+  with_tool(() => {
+    complete = picture("month 2027-01 --size 10", name)
+    earlier = picture("elongation 90 --size 2", name)
+    scenarios.set_disk_fault(:slow(1s))
+    tool = scenarios.start_command("month 2027-01 --size 10 --out {name}")
+    scenarios.wait(delay)
+    tool.signal(signal)
+
+    expect tool.wait_for_exit(10s) == Int(signal.exit_code())
+    expect tool.stdout() == ""
+    expect saved_names() == [name]
+    expect read_file_bytes(name) == earlier or read_file_bytes(name) == complete
+  })
+}
+
+test "a save that fails leaves the earlier picture, and no other file" with scenarios {
+  name = each("moon.ppm", "moon.svg")
+  fault = each(scenarios.DiskFault.full, :error)
+  with_tool(() => {
+    earlier = picture("elongation 90 --size 2", name)
+    scenarios.set_disk_fault(fault)
+    result = run_command("month 2027-01 --size 10 --out {name}")
+
+    expect result.exit_code == 1
+    expect result.stdout == ""
+    expect saved_names() == [name]
+    expect read_file_bytes(name) == earlier
   })
 }
