@@ -1,6 +1,8 @@
 // The command line. This is the only module that reaches the outside world.
 import cli
 import io
+import sockets
+import tasks
 import time
 import ./almanac
 import ./disk { Diameter }
@@ -68,8 +70,27 @@ fn format_of(file_name: Str) -> Format? {
 fn save(strip: Strip, format: Format, path: Path) {
   match format {
     :svg => io.save(path, svg.document(strip))
-    :ppm => io.save_with(path, add => ppm.write(strip, add))
+    :ppm => io.save_with(path, add => ppm.write(strip, pixels => {
+      if not tasks.yield_now() { fail io.error(path, :canceled) }
+      add(pixels)
+    }))
   }
+}
+
+// Returns the exit code. A signal such as Ctrl-C cancels the save before it ends the program, so
+// that the unfinished file, which is hidden and can be gigabytes, is removed.
+fn save_until_signal(strip: Strip, format: Format, path: Path) -> u8 {
+  (exit_code, received) = sockets.until_signal([:int, :term, :hup], 5s, () => {
+    save(strip, format, path) catch e {
+      return if e.reason is :canceled { 1 } else { io.report(1, "moon: {e}") }
+    }
+
+    u8(0)
+  })
+
+  signal = received else return exit_code
+  Signals.exit_with_signal(signal)
+  signal.exit_code()
 }
 
 fn main() -> u8 {
@@ -84,7 +105,8 @@ fn main() -> u8 {
   if options.out is some(file) {
     format = format_of(file.text())
       else return cli.report(cli.invalid("moon", "--out has to end in .svg or .ppm"))
-    save(strip, format, file.path()) catch e { return io.report(1, "moon: {e}") }
+    exit_code = save_until_signal(strip, format, file.path())
+    if exit_code != 0 { return exit_code }
   }
 
   for moon in strip.moons { Console.print(moon.line()) }
