@@ -33,6 +33,13 @@ test "an elongation's line has the name, the lit fraction and the age" with scen
   })
 }
 
+test "an elongation outside one turn is printed with no stray digits" with scenarios {
+  with_tool(() => {
+    expect_line("elongation -300.1", "elongation 59.9: Waxing Crescent, 24.9% lit, 4.9 days old")
+    expect_line("elongation 360.1", "elongation 0.1: New Moon, 0.0% lit, 0.0 days old")
+  })
+}
+
 test "an elongation has to be a finite number" with scenarios {
   with_tool(() => {
     for word in ["half", "nan", "inf", "1e999"] {
