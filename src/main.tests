@@ -40,6 +40,28 @@ test "an elongation outside one turn is printed with no stray digits" with scena
   })
 }
 
+type Millionths = Int where 0 <= it < 360_000_000
+type Turns = Int where -1000 <= it <= 1000
+
+fn decimal(millionths: Int) -> Text {
+  size = millionths.abs()
+  "{if millionths < 0 { "-" } else { "" }}{size / 1_000_000}.{(size % 1_000_000).zero_pad(6)}"
+}
+
+test "whole turns change neither an elongation's line nor its picture" (
+  angle: Millionths,
+  turns: Turns,
+) with scenarios {
+  plain = "elongation {decimal(angle)}"
+  turned = "elongation {decimal(angle + turns * 360_000_000)}"
+  with_tool(() => {
+    line = run_command(turned).stdout
+    expect line == run_command(plain).stdout
+    expect line.starts_with("elongation {F64(angle) / 1e6}: ")
+    expect picture(turned, "moon.svg") == picture(plain, "moon.svg")
+  })
+}
+
 test "an elongation has to be a finite number" with scenarios {
   with_tool(() => {
     for word in ["half", "nan", "inf", "1e999"] {
