@@ -27,7 +27,8 @@
   horizon, and shows no surface markings or eclipses.
 - Dates are Gregorian, from year 0 to 9999. An offset from UTC holds for the whole month, with no
   daylight saving.
-- An angle outside 0° to 360° means the same direction, so an elongation of -90 is 270.
+- An angle outside 0° to 360° means the same direction, so an elongation of -90 is 270. It's then
+  rounded to nine decimal places.
 - Nights are printed and drawn in the order given, repeats included.
 - A PPM's edges aren't smoothed, so that each pixel is plainly lit or unlit.
 - Earthshine is strongest at new moon, and fades to a quarter of that at full.

@@ -7,7 +7,7 @@ import time
 import ./almanac
 import ./disk { Diameter }
 import ./nights { ClockTime, Night }
-import ./phase { Phase }
+import ./phase { Degrees, Phase, within_turn }
 import ./ppm
 import ./strip { Moon, Strip }
 import ./svg
@@ -42,6 +42,13 @@ Options is cli.Cli {
 DefaultTime is cli.Cli { at as "--at TIME" }
 Limb is cli.Cli { limb as "--limb DEGREES" }
 
+// A float holds 360.1 less closely than it holds 0.1, so what's left after taking off whole turns
+// is rounded, to give the decimal that was meant.
+fn typed_angle(degrees: F64) -> Degrees {
+  reduced = within_turn(degrees)
+  if reduced == degrees { reduced } else { within_turn(reduced.round_to(9)) }
+}
+
 fn moon_on(date: time.Date, at: ClockTime) -> Moon {
   Moon { label: "{date} {at}", phase: almanac.phase_at(at.on(date)) }
 }
@@ -53,8 +60,8 @@ fn Command.moons(self) -> List<Moon> {
       month.first_day().through(month.last_day()).map(date => moon_on(date, options.at))
     }
     :elongation(degrees, options) => {
-      elongation = phase.within_turn(degrees)
-      limb = options.limb.map(angle => phase.within_turn(angle))
+      elongation = typed_angle(degrees)
+      limb = options.limb.map(typed_angle)
       [Moon { label: "elongation {elongation}", phase: Phase.from_elongation(elongation, limb) }]
     }
   }
