@@ -66,6 +66,10 @@ pub fn Phase.from_elongation(elongation: Degrees, limb: Degrees? = none) -> Phas
   claim result.angle == elongation
   claim if limb is some(given) { result.limb == given }
 
+  // A waxing moon is lit on the right, and a waning one on the left.
+  claim if limb is none and 0 < elongation < 180 { result.limb == 270 }
+  claim if limb is none and 180 < elongation { result.limb == 90 }
+
   // The age is the elongation's share of a mean lunation, less at most a tenth of a day.
   claim -0.0001 < elongation / 360 * 29.5306 - F64(result.age.tenths) / 10 < 0.1001
 
