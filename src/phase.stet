@@ -12,9 +12,7 @@ pub type Cosine = F64 where -1.0 <= it <= 1.0
 pub fn within_turn(degrees: F64) -> Degrees {
   require degrees.is_finite()
 
-  // A tiny negative angle rounds up to a whole turn.
-  reduced = degrees.floor_mod(360)
-  if reduced == 360 { 0 } else { reduced }
+  degrees.floor_mod(360)
 }
 
 pub data Phase {
