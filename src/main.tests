@@ -94,6 +94,15 @@ test "the options reach the picture" with scenarios {
   })
 }
 
+test "--no-earthshine leaves every dark part of a strip black" with scenarios {
+  with_tool(() => {
+    for arguments in ["month 2027-01", "night 2027-01-03 2027-01-11"] {
+      pixels = picture("{arguments} --size 10 --no-earthshine", "strip.ppm").cut_bytes("\n255\n").1
+      expect pixels is some(bytes) and bytes.all(byte => byte == 0 or byte > 148)
+    }
+  })
+}
+
 test "a picture that can't be made is reported" with scenarios {
   with_tool(() => {
     expect_refusal("elongation 90 --size 0", "has to be from 1 to 65535")

@@ -1,3 +1,4 @@
+import ./disk { Diameter }
 import ./phase { Degrees, Phase }
 import ./ppm
 import ./svg_viewer { Viewer }
@@ -89,4 +90,40 @@ test "it does so at the default size, for a crescent, a gibbous and a full moon"
     diameter: 400,
     has_earthshine: true,
   })
+}
+
+// The model viewer draws no lettering, so this reads where each line of it would go.
+test "a caption's lines are below the disk, apart, inside the picture and light" (
+  diameter: Diameter,
+) {
+  moon = Moon { label: "2027-01-15 21:00-05:00", phase: Phase.from_elongation(90) }
+  strip = Strip { moons: [moon], diameter, has_earthshine: true }
+  image = document(strip)
+  (_, some(lettering)) = image.cut_text("<g font-family") else panic("the caption is missing")
+  usual_size = numbers_between(lettering, "font-size=\"", '"')[0]
+  lines = lettering.split_text("<text").list()[1..]
+  expect lines.size == 3
+
+  // These are measured down from the disk's center. A fifth of a font's size is below its baseline.
+  var used = F64(diameter) / 2
+  for line in lines {
+    size = if line.contains("font-size") {
+      numbers_between(line, "font-size=\"", '"')[0]
+    } else {
+      usual_size
+    }
+
+    baseline = numbers_between(line, "y=\"", '"')[0]
+    expect size >= F64(diameter) / 20
+    expect baseline - size * 0.8 >= used
+    used = baseline + size * 0.2
+  }
+
+  expect F64(strip.cell_size()) / 2 + used <= numbers_between(image, "height=\"", '"')[0]
+
+  colors = lettering.split_text("fill=\"#").list()[1..]
+  expect colors.size == 2
+  for fill in colors {
+    expect codec.from_hex(fill[..6])?.min() is some(level) and level >= 128
+  }
 }
