@@ -6,7 +6,10 @@
   A given elongation is taken as this angle. For a date it comes from the Sun–Moon–Earth triangle,
   which differs from the elongation by up to 0.15°, so that the fraction agrees with an almanac's.
 - **Is age 29 a new moon?** Each name has one unbroken run, and the last name wraps around to the new
-  moon, so 29 is taken to be Waning Crescent, right up to the moment of new moon.
+  moon, so 29 is taken to be Waning Crescent, right up to the moment of new moon. So a moon that's
+  0.0% lit can be a Waning Crescent, and a month at 21:00 shows New Moon a day after an almanac does
+  whenever it falls after 21:00. The other reading is that New Moon's run wraps, as 29 and 0. That
+  would mend most such nights, but give about half of all months two New Moon nights.
 
 ## Rules that must always hold
 1. The share of the disk's pixels that are lit is (1 − cos phase angle)/2, to within one row of pixels.
@@ -22,7 +25,7 @@
 - A date's age is the real time since the last new moon. An elongation's age is that of a moon moving
   at its mean speed. Both are rounded down to a tenth of a day, so the age shown always fits the name.
 - The quarters and the full moon each have three days, because the age at which they happen varies.
-  So a First Quarter can be from about 30% to 75% lit.
+  So a quarter can be from about 25% to 75% lit, and a Full Moon as little as 92%.
 - The view is from the Earth's center, with celestial north up. It isn't turned to an observer's
   horizon, and shows no surface markings or eclipses.
 - Dates are Gregorian, from year 0 to 9999. An offset from UTC holds for the whole month, with no
