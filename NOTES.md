@@ -36,6 +36,6 @@
 - A PPM's edges aren't smoothed, so that each pixel is plainly lit or unlit.
 - Earthshine is strongest at new moon, and fades to a quarter of that at full.
 - The picture replaces any file of its name. If it can't be saved, no lines are printed.
-- A save that fails, or is stopped by Ctrl-C, SIGTERM or SIGHUP, leaves no unfinished file. A forced
-  kill can leave a hidden one, which the next save of that name removes. So can a second Ctrl-C, or a
-  disk that keeps the program waiting for 5 seconds after the signal.
+- A save that fails, or is stopped by Ctrl-C, SIGTERM or SIGHUP, leaves no unfinished file. A hidden
+  one can be left by a forced kill, a second Ctrl-C, or a disk that's still busy 5 seconds after the
+  signal. The next save of that name removes it.
