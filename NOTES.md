@@ -1,15 +1,7 @@
 # Notes
 
 ## Open questions about the spec
-- **Which angle is the "phase angle"?** The spec's (1 − cos)/2 only works for an angle that is 0° at
-  new moon and 180° at full, so that is the one used here. Almanacs give that name to 180° minus it.
-  A given elongation is taken as this angle. For a date it comes from the Sun–Moon–Earth triangle,
-  which differs from the elongation by up to 0.15°, so that the fraction agrees with an almanac's.
-- **Is age 29 a new moon?** Each name has one unbroken run, and the last name wraps around to the new
-  moon, so 29 is taken to be Waning Crescent, right up to the moment of new moon. So a moon that's
-  0.0% lit can be a Waning Crescent, and a month at 21:00 shows New Moon a day after an almanac does
-  whenever it falls after 21:00. The other reading is that New Moon's run wraps, as 29 and 0. That
-  would mend most such nights, but give about half of all months two New Moon nights.
+None.
 
 ## Rules that must always hold
 1. The share of the disk's pixels that are lit is (1 − cos phase angle)/2, to within one row of pixels.
@@ -20,16 +12,35 @@
    unbroken run of ages, and the last name wraps around to the new moon.
 5. The moon for a date is the one in the sky then: its fraction, age and bright limb agree with an
    almanac's, and its name never contradicts its picture.
+6. In any zone, the calendars of successive months list every event exactly once, in the order of the
+   cycle. From 1950 to 2080, each is within five minutes of an almanac's time.
+7. Each day of the month is on a calendar's page once, under its weekday, with `month`'s moon for that
+   night and just the events of that local date.
+8. Giving `night` any printed date, time and offset yields the phase name that was printed beside them.
 
 ## Other rules
+- The phase angle is 0° at new moon and 180° at full. A given elongation is taken as this angle. For a
+  date it comes from the Sun–Moon–Earth triangle, so that the fraction agrees with an almanac's.
+- Age 29 is Waning Crescent, right up to the moment of new moon. A night's name goes by its whole age,
+  even on an event's day.
 - A date's age is the real time since the last new moon. An elongation's age is that of a moon moving
   at its mean speed. Both are rounded down to a tenth of a day, so the age shown always fits the name.
 - The quarters and the full moon each have three days, because the age at which they happen varies.
   So a quarter can be from about 25% to 75% lit, and a Full Moon as little as 92%.
 - The view is from the Earth's center, with celestial north up. It isn't turned to an observer's
   horizon, and shows no surface markings or eclipses.
-- Dates are Gregorian, from year 0 to 9999. An offset from UTC holds for the whole month, with no
-  daylight saving.
+- Dates are Gregorian, from year 0 to 9999. An offset in `--at` holds for the whole month. With
+  `--zone`, each night and each event has the offset in force then.
+- A time that a zone's clocks skip or repeat takes the offset from before the change. So a date that
+  was skipped altogether still has its night, and its cell on a page.
+- An old offset with seconds is cut to whole minutes, toward zero, before it's used, even to decide
+  which times a change skips or repeats. The moment of the change stays as it was.
+- An event is the moment when the moon is 0°, 90°, 180° or 270° ahead of the sun in ecliptic longitude.
+  It's given as the first whole minute at or after that, and belongs to that minute's local date.
+- On a page, only a day with an event has a phase name. The event's time has no offset there, unless
+  the clocks are showing that time for the second time, when it would be read as the first.
+- No lettering on a page is smaller than an eightieth of its width, overlaps anything or leaves its
+  cell.
 - An angle outside 0° to 360° means the same direction, so an elongation of -90 is 270. It's then
   rounded to nine decimal places.
 - Nights are printed and drawn in the order given, repeats included.
