@@ -4,12 +4,13 @@ import io
 import sockets
 import tasks
 import time
-import ./almanac
+import tzdata
+import ./clocks { LocalClock }
 import ./disk { Diameter }
 import ./nights { ClockTime, Night }
 import ./phase { Degrees, Phase, within_turn }
 import ./ppm
-import ./strip { Moon, Strip }
+import ./strip { Moon, Strip, moons_of }
 import ./svg
 
 // Prints the moon's phase name, lit fraction and age, and with --out draws it.
@@ -28,8 +29,9 @@ type Command =
 type Nights = List<Night> where it.size > 0, "needs at least one date"
 
 data DefaultTime {
-  at: ClockTime = nights.evening,  // the time for a date that has none, in UTC or as 21:00-05:00
-}
+  at: ClockTime = nights.evening,  // the time for a date that has none, as 21:00 or 21:00-05:00
+  zone: Text?,  // the zone for times with no offset, such as America/New_York (by default UTC)
+} where zone is none or at.offset_minutes is none, "--zone can't go with an offset or Z in --at"
 
 data Limb {
   limb: F64?,  // where the bright limb faces: 0 is up, 90 left, 180 down, 270 right
@@ -39,7 +41,7 @@ Options is cli.Cli {
   out as "-o --out FILE", size as "--size PIXELS", command as "COMMAND"
 }
 
-DefaultTime is cli.Cli { at as "--at TIME" }
+DefaultTime is cli.Cli { at as "--at TIME", zone as "--zone NAME" }
 Limb is cli.Cli { limb as "--limb DEGREES" }
 
 // A float holds 360.1 less closely than it holds 0.1, so what's left after taking off whole turns
@@ -49,16 +51,20 @@ fn typed_angle(degrees: F64) -> Degrees {
   if reduced == degrees { reduced } else { within_turn(reduced.round_to(9)) }
 }
 
-fn moon_on(date: time.Date, at: ClockTime) -> Moon {
-  Moon { label: "{date} {at}", phase: almanac.phase_at(at.on(date)) }
+// The clock of --zone, or else one at `offset`. The zones are built into the program, so they're
+// the same on every machine.
+fn DefaultTime.clock(self, offset: time.Offset) -> LocalClock {
+  name = @zone else return :fixed(offset)
+  :zoned(tzdata.load(name) else fail cli.invalid("moon", "unknown zone {name}"))
 }
 
 fn Command.moons(self) -> List<Moon> {
   match self {
-    :night(dates, options) => dates.map(night => moon_on(night.date, night.at else options.at))
-    :month(month, options) => {
-      month.first_day().through(month.last_day()).map(date => moon_on(date, options.at))
+    :night(dates, options) => {
+      clock = options.clock(0)
+      dates.map(night => Moon.at(clock.resolve(night.date, night.at else options.at)))
     }
+    :month(month, options) => moons_of(month, options.at, options.clock(0))
     :elongation(degrees, options) => {
       elongation = typed_angle(degrees)
       limb = options.limb.map(typed_angle)
@@ -102,7 +108,7 @@ fn save_until_signal(strip: Strip, format: Format, path: Path) -> u8 {
 
 fn main() -> u8 {
   options = cli.read<Options>("moon") catch e { return cli.report(e) }
-  moons = options.command.moons()
+  moons = options.command.moons() catch e { return cli.report(e) }
   strip = Strip {
     diameter: options.size else if moons.size == 1 { 400 } else { 120 },
     moons,

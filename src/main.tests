@@ -163,6 +163,81 @@ test "a date that doesn't exist is refused" with scenarios {
   })
 }
 
+test "with --zone, a time with no offset is on that zone's clocks" with scenarios {
+  dates = "2027-03-13 2027-03-14 2027-03-14T02:30 2027-11-07T01:30 2027-07-04T21:00Z 1880-01-10"
+  with_tool(() => {
+    expect_line(
+      "night {dates} --zone America/New_York",
+      """
+        2027-03-13 21:00-05:00: Waxing Crescent, 32.5% lit, 5.6 days old
+        2027-03-14 21:00-04:00: First Quarter, 42.9% lit, 6.6 days old
+        2027-03-14 02:30-05:00: Waxing Crescent, 34.9% lit, 5.9 days old
+        2027-11-07 01:30-04:00: First Quarter, 58.5% lit, 8.6 days old
+        2027-07-04 21:00Z: New Moon, 0.9% lit, 0.7 days old
+        1880-01-10 21:00-04:56: Waning Crescent, 1.1% lit, 28.6 days old
+        """,
+    )
+  })
+}
+
+test "a month's lines and captions follow the clocks when they change" with scenarios {
+  with_tool(() => {
+    expect_line(
+      "month 2027-10 --zone Europe/London --at 22:30 --out month.svg",
+      """
+        2027-10-01 22:30+01:00: Waxing Crescent, 4.4% lit, 1.7 days old
+        2027-10-02 22:30+01:00: Waxing Crescent, 10.0% lit, 2.7 days old
+        2027-10-03 22:30+01:00: Waxing Crescent, 17.2% lit, 3.7 days old
+        2027-10-04 22:30+01:00: Waxing Crescent, 25.7% lit, 4.7 days old
+        2027-10-05 22:30+01:00: Waxing Crescent, 34.9% lit, 5.7 days old
+        2027-10-06 22:30+01:00: First Quarter, 44.4% lit, 6.7 days old
+        2027-10-07 22:30+01:00: First Quarter, 54.0% lit, 7.7 days old
+        2027-10-08 22:30+01:00: First Quarter, 63.3% lit, 8.7 days old
+        2027-10-09 22:30+01:00: Waxing Gibbous, 72.1% lit, 9.7 days old
+        2027-10-10 22:30+01:00: Waxing Gibbous, 80.1% lit, 10.7 days old
+        2027-10-11 22:30+01:00: Waxing Gibbous, 87.1% lit, 11.7 days old
+        2027-10-12 22:30+01:00: Waxing Gibbous, 92.8% lit, 12.7 days old
+        2027-10-13 22:30+01:00: Full Moon, 97.0% lit, 13.7 days old
+        2027-10-14 22:30+01:00: Full Moon, 99.4% lit, 14.7 days old
+        2027-10-15 22:30+01:00: Full Moon, 99.7% lit, 15.7 days old
+        2027-10-16 22:30+01:00: Waning Gibbous, 97.9% lit, 16.7 days old
+        2027-10-17 22:30+01:00: Waning Gibbous, 93.9% lit, 17.7 days old
+        2027-10-18 22:30+01:00: Waning Gibbous, 87.8% lit, 18.7 days old
+        2027-10-19 22:30+01:00: Waning Gibbous, 79.8% lit, 19.7 days old
+        2027-10-20 22:30+01:00: Waning Gibbous, 70.2% lit, 20.7 days old
+        2027-10-21 22:30+01:00: Last Quarter, 59.5% lit, 21.7 days old
+        2027-10-22 22:30+01:00: Last Quarter, 48.2% lit, 22.7 days old
+        2027-10-23 22:30+01:00: Last Quarter, 36.9% lit, 23.7 days old
+        2027-10-24 22:30+01:00: Waning Crescent, 26.2% lit, 24.7 days old
+        2027-10-25 22:30+01:00: Waning Crescent, 16.8% lit, 25.7 days old
+        2027-10-26 22:30+01:00: Waning Crescent, 9.1% lit, 26.7 days old
+        2027-10-27 22:30+01:00: Waning Crescent, 3.7% lit, 27.7 days old
+        2027-10-28 22:30+01:00: Waning Crescent, 0.8% lit, 28.7 days old
+        2027-10-29 22:30+01:00: New Moon, 0.3% lit, 0.3 days old
+        2027-10-30 22:30+01:00: Waxing Crescent, 2.3% lit, 1.3 days old
+        2027-10-31 22:30Z: Waxing Crescent, 6.6% lit, 2.3 days old
+        """,
+    )
+
+    image = read_file("month.svg") else panic("no picture was saved")
+    expect image.contains(">2027-10-30 22:30+01:00</text>")
+    expect image.contains(">2027-10-31 22:30Z</text>")
+  })
+}
+
+test "an unknown zone is refused, and so is a zone with an offset in --at" with scenarios {
+  command = each("night 2027-03-01T21:00", "month 2027-03")
+  with_tool(() => {
+    for name in ["America/Springfield", "America", "../UTC", "+05:30"] {
+      expect_refusal("{command} --zone {name}", name)
+    }
+
+    for at in ["21:00Z", "21:00+00:00", "21:00-05:00"] {
+      expect_refusal("{command} --zone Europe/London --at {at}", "--zone")
+    }
+  })
+}
+
 // The table in README.md, by each name's last day.
 const documented_names: List<(Int, Text)> = [
   (0, "New Moon"),

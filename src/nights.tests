@@ -1,3 +1,5 @@
+import ./clocks { LocalClock }
+
 test "what's printed reads back the same" (night: Night) { expect Night.read("{night}") == night }
 
 test "a time is in UTC unless it has an offset" {
@@ -10,7 +12,7 @@ test "a time is in UTC unless it has an offset" {
     ("2027-01-01T02:00+05:30", "2026-12-31T20:30:00Z"),
   )
   some(Night { date, at: some(at) }) = Night.read(text) else panic("the text is valid")
-  expect at.on(date) == time.parse(utc)
+  expect LocalClock.fixed(0).resolve(date, at).moment() == time.parse(utc)
 }
 
 test "anything else is refused" {

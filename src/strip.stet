@@ -1,11 +1,23 @@
 // What a picture shows, whatever its format: one or more moons in a row, each in a square cell.
+import time { YearMonth }
 import ./age
+import ./almanac
+import ./clocks { LocalClock, LocalTime }
 import ./disk { Diameter }
+import ./nights { ClockTime }
 import ./phase { Phase }
 
 pub data Moon {
   label: Text,  // the time or the elongation that was asked for
   phase: Phase,
+}
+
+pub fn Moon.at(local: LocalTime) -> Moon {
+  Moon { label: "{local}", phase: almanac.phase_at(local.moment()) }
+}
+
+pub fn moons_of(month: YearMonth, at: ClockTime, clock: LocalClock) -> List<Moon> {
+  month.first_day().through(month.last_day()).map(date => Moon.at(clock.resolve(date, at)))
 }
 
 pub fn Moon.line(self) -> Text {

@@ -1,0 +1,46 @@
+// The club's own time: what its clocks show at a moment, and which moment a time on them means.
+import time { Date, Offset, TimeOfDay }
+import zone { Zone }
+import ./nights { ClockTime }
+
+pub type LocalClock = fixed(Offset) | zoned(Zone)
+
+// A date and a time with the offset that goes with them, as in 2027-03-22 06:43-04:00.
+pub data LocalTime { date: Date, time_of_day: TimeOfDay, offset_minutes: Offset }
+
+pub LocalTime is Shown {
+  fn text(self) -> Text {
+    "{@date} {ClockTime { time_of_day: @time_of_day, offset_minutes: @offset_minutes }}"
+  }
+}
+
+pub fn LocalTime.moment(self) -> Moment { @date.at(@time_of_day) - 1m * @offset_minutes }
+
+// Cuts off any seconds, toward zero. A zone's own conversions keep them, so they aren't used here.
+pub fn LocalClock.offset_at(self, moment: Moment) -> Offset {
+  match self {
+    :fixed(offset) => offset
+    :zoned(rules) => rules.offset_at(moment).seconds / 60
+  }
+}
+
+// Gives a time this clock's offset, unless it has one of its own.
+pub fn LocalClock.resolve(self, date: Date, at: ClockTime) -> LocalTime {
+  LocalTime {
+    date,
+    time_of_day: at.time_of_day,
+    offset_minutes: at.offset_minutes else @offset_when_showing(date.at(at.time_of_day)),
+  }
+}
+
+// `shown` is the clock's date and time, read as if they were in UTC. A time that's skipped or
+// repeated takes the offset from before the change.
+fn LocalClock.offset_when_showing(self, shown: Moment) -> Offset {
+  var since = shown - 24h  // No offset is as much as a day.
+  while self is :zoned(rules) and rules.next_change(since) is some(change) {
+    if shown < change + 1m * max(@offset_at(since), @offset_at(change)) { break }
+    since = change
+  }
+
+  @offset_at(since)
+}
