@@ -1,7 +1,7 @@
 // The moon's phase at a given moment.
 import vectors
 import extra/space
-import ./age { Age }
+import ./age { Age, PhaseName }
 import ./orbits { Days, Place }
 import ./phase { Degrees, Phase, mean_lunation_days, within_turn }
 
@@ -24,6 +24,15 @@ pub fn phase_at(moment: Moment) -> Phase {
     // test/lunations.stet shows that this panic isn't reached from year 0 to year 9999.
     age: Age.from_days(days_since_new_moon(days)) else panic("a lunation is under 30 days"),
   }
+}
+
+// Which of new moon, the quarters and full moon was the last to happen, at or before this moment.
+pub fn latest_event(moment: Moment) -> PhaseName {
+  lead = lead_over_sun(orbits.dynamical_days(moment))
+  if lead < 90 { return :new_moon }
+  if lead < 180 { return :first_quarter }
+  if lead < 270 { return :full_moon }
+  :last_quarter
 }
 
 fn direction_to(place: Place) -> Direction {

@@ -1,5 +1,4 @@
 import time
-import ./age { PhaseName }
 import ./sky_model { Sky, equatorial, gap, rough_sky }
 
 fn moment_of(text: Str) -> Moment { time.parse(text) else panic("the time is valid") }

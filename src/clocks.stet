@@ -24,6 +24,15 @@ pub fn LocalClock.offset_at(self, moment: Moment) -> Offset {
   }
 }
 
+// Returns none if the clock's date is outside the years 0 to 9999.
+pub fn LocalClock.local_time(self, moment: Moment) -> LocalTime? {
+  offset_minutes = @offset_at(moment)
+  shown = moment + 1m * offset_minutes
+  if not time.min_millis <= shown.ms() <= time.max_millis { return none }
+
+  LocalTime { date: time.date(shown), time_of_day: time.time_of_day(shown), offset_minutes }
+}
+
 // Gives a time this clock's offset, unless it has one of its own.
 pub fn LocalClock.resolve(self, date: Date, at: ClockTime) -> LocalTime {
   LocalTime {

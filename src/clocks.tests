@@ -32,6 +32,15 @@ test "a time takes the zone's offset, or the one from before a change that skips
   expect "{LocalClock.zoned(rules_of(name)).resolve(date, at)}" == "{text}{offset}"
 }
 
+test "a moment's local time names that moment, and has no date outside the years 0 to 9999" {
+  first = Moment.from_ms(time.min_millis)
+  last = Moment.from_ms(time.max_millis)
+  expect LocalClock.fixed(-1).local_time(first) is none
+  expect LocalClock.fixed(1).local_time(last) is none
+  expect LocalClock.fixed(1).local_time(first - 1m)?.moment() == first - 1m
+  expect LocalClock.fixed(-1).local_time(last + 1m)?.moment() == last + 1m
+}
+
 // The library's own conversion, on a copy of the zone whose offsets have been cut.
 test "around every zone's every change up to 2040, a time means what the zone library says" {
   set_time_limit(120s)
