@@ -1,21 +1,35 @@
-// Draws a strip as a binary PPM.
+// Draws a strip or a calendar's page as a binary PPM.
+import ./calendar { Page }
 import ./disk { Disk }
+import ./grid { Grid }
 import ./light
 import ./phase { Phase }
 import ./strip { Strip }
 
 const sky = light.srgb_bytes(light.sky)
 
-// Passes the file to `add` a row of a cell at a time, so that a large picture needs little memory.
 pub fn write<E>(strip: Strip, add: fn([u8]) fails E) {
-  add("P6\n{strip.width()} {strip.cell_size()}\n255\n")
+  write_grid(strip, Grid.single_row(strip.moons.size), add)
+}
+
+pub fn write_page<E>(page: Page, add: fn([u8]) fails E) { write_grid(page.strip, page.grid(), add) }
+
+// Passes the file to `add` a row of a cell at a time, so that a large picture needs little memory.
+fn write_grid<E>(strip: Strip, grid: Grid, add: fn([u8]) fails E) {
+  size = strip.cell_size()
+  add("P6\n{grid.columns * size} {grid.rows() * size}\n255\n")
 
   cells = strip.moons.map(moon => Cell.new(strip, moon.phase))
+  black = List.filled(3 * size, u8(0))
   var pixels = List<u8>()
-  for row in 0..strip.cell_size() {
-    for cell in cells {
-      cell.draw_row(edit pixels, strip, row)
-      add(pixels)
+  for row in 0..grid.rows() * size {
+    for column in 0..grid.columns {
+      if grid.index_at(row / size, column) is some(index) {
+        cells[index].draw_row(edit pixels, strip, row % size)
+        add(pixels)
+      } else {
+        add(black)
+      }
     }
   }
 }

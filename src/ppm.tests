@@ -1,3 +1,6 @@
+import time { YearMonth }
+import ./calendar { WeekStart }
+import ./page_samples { sample_page, weeks_of }
 import ./phase { Degrees }
 import ./strip { Moon }
 
@@ -64,4 +67,42 @@ test "the file has the right lit share, and earthshine is darker than every lit 
   expect (lit.size + earthlit.size) / 3 == disk_pixels
   expect (F64(lit.size / 3) - F64(disk_pixels) * (1 - angle.to_radians().cos()) / 2).abs() <= 40
   if earthlit.max() is some(brightest) and lit.min() is some(darkest) { expect brightest < darkest }
+}
+
+type SmallDiameter = Int where 1 <= it <= 12
+
+fn expect_strip_cut_into_weeks(page: Page) {
+  size = page.strip.cell_size()
+  row_of_moons = pixels_of(page.strip, page.strip.width(), size)
+  weeks = weeks_of(page.month, page.week_start)
+  var expected = copy "P6\n{7 * size} {weeks.size * size}\n255\n".bytes
+  for week in weeks {
+    for row in row_of_moons.chunks(3 * page.strip.width()) {
+      for day in week {
+        if day == 0 {
+          expected.grow_by(3 * size, 0)
+        } else {
+          expected.extend(row[3 * size * (day - 1)..3 * size * day])
+        }
+      }
+    }
+  }
+
+  var file = List<u8>()
+  write_page(page, piece => file.extend(piece))
+  expect file == expected
+}
+
+test "a page is the strip cut into weeks, and black where there's no day" (
+  month: YearMonth,
+  week_start: WeekStart,
+  diameter: SmallDiameter,
+  has_earthshine: Bool,
+) {
+  expect_strip_cut_into_weeks(sample_page(month, week_start, diameter, has_earthshine))
+}
+
+test "that holds for four weeks and for six, and in the first month and the last" {
+  month = YearMonth.parse(each("2027-02", "2027-05", "0000-01", "9999-12")) else panic("it's valid")
+  expect_strip_cut_into_weeks(sample_page(month, each(WeekStart.all), 8))
 }
