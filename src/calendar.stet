@@ -1,5 +1,5 @@
 // What a calendar's page shows, whatever its format: a month's moons and events, by weeks.
-import time { YearMonth }
+import time { Date, YearMonth }
 import ./clocks { LocalClock }
 import ./events { Event }
 import ./grid { Grid }
@@ -26,4 +26,9 @@ pub fn Page.grid(self) -> Grid {
     blanks: (@month.first_day().weekday() - @week_start.weekday).floor_mod(7),
     moons: @strip.moons.size,
   }
+}
+
+// Events are over six days apart, so no date has two.
+pub fn Page.event_on(self, date: Date) -> read Event? {
+  @events.first_where(event => event.at.date == date)
 }

@@ -1,9 +1,19 @@
 // The club's own time: what its clocks show at a moment, and which moment a time on them means.
 import time { Date, Offset, TimeOfDay }
 import zone { Zone }
-import ./nights { ClockTime }
+import ./nights { ClockTime, offset_text }
 
 pub type LocalClock = fixed(Offset) | zoned(Zone)
+
+pub LocalClock is Shown {
+  fn text(self) -> Text {
+    match self {
+      :fixed(0) => "UTC"
+      :fixed(offset) => "UTC{offset_text(offset)}"
+      :zoned(rules) => rules.name() else panic("tzdata names its zones")
+    }
+  }
+}
 
 // A date and a time with the offset that goes with them, as in 2027-03-22 06:43-04:00.
 pub data LocalTime { date: Date, time_of_day: TimeOfDay, offset_minutes: Offset }
@@ -40,6 +50,15 @@ pub fn LocalClock.resolve(self, date: Date, at: ClockTime) -> LocalTime {
     time_of_day: at.time_of_day,
     offset_minutes: at.offset_minutes else @offset_when_showing(date.at(at.time_of_day)),
   }
+}
+
+// Leaves out the offset, unless the time would then mean another moment, as it would in the second
+// pass through a repeated hour.
+pub fn LocalClock.shortest_form(self, local: LocalTime) -> ClockTime {
+  bare = ClockTime { time_of_day: local.time_of_day }
+  if @resolve(local.date, bare) == local { return bare }
+
+  ClockTime { ..bare, offset_minutes: local.offset_minutes }
 }
 
 // `shown` is the clock's date and time, read as if they were in UTC. A time that's skipped or

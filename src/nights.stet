@@ -13,7 +13,7 @@ pub ClockTime is Shown {
   }
 }
 
-fn offset_text(offset_minutes: time.Offset) -> Text {
+pub fn offset_text(offset_minutes: time.Offset) -> Text {
   if offset_minutes == 0 { return "Z" }
 
   hours = offset_minutes.abs() / 60

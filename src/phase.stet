@@ -93,10 +93,10 @@ pub fn Phase.lit_fraction(self) -> F64 { (1 - @cosine()) / 2 }
 
 pub fn Phase.name(self) -> PhaseName { age.name_at(@age.whole_days()) }
 
+pub fn Phase.lit_percent(self) -> Text { "{(@lit_fraction() * 100).to_fixed(1)}%" }
+
 // The lit fraction and the age, as in "50.0% lit, 7.3 days old".
-pub fn Phase.figures(self) -> Text {
-  "{(@lit_fraction() * 100).to_fixed(1)}% lit, {@age} days old"
-}
+pub fn Phase.figures(self) -> Text { "{@lit_percent()} lit, {@age} days old" }
 
 test "the lit fraction at well-known angles" {
   (elongation, fraction) = each((0.0, 0.0), (60.0, 0.25), (90.0, 0.5), (180.0, 1.0), (240.0, 0.75))

@@ -5,6 +5,7 @@ import markup
 import shading { Rgb }
 import ./disk { Disk }
 import ./light
+import ./phase { Phase }
 import ./strip { Moon, Strip }
 
 const gradient_steps = 24
@@ -13,19 +14,23 @@ const gradient_steps = 24
 const caption_share = 0.28
 
 pub fn document(strip: Strip) -> Text {
-  width = strip.width()
   height = (F64(strip.cell_size()) * (1 + caption_share)).ceil()
   var cells = List<Html>()
   for index, moon in strip.moons { cells.push(cell(strip, index, moon)) }
 
-  image: Html = """
+  image(strip, F64(strip.width()), height, color(light.sky), "{cells}")
+}
+
+// A whole file, whose body may draw any of the strip's moons.
+pub fn image(strip: Strip, width: F64, height: F64, background: Str, body: Html) -> Text {
+  file: Html = """
     <svg xmlns="http://www.w3.org/2000/svg" width="{width}" height="{height}" viewBox="0 0 {width} {height}">
     <defs>{sunlight_gradient(radius(strip))}</defs>
-    <rect width="{width}" height="{height}" fill="{color(light.sky)}"/>
-    {cells}</svg>
+    <rect width="{width}" height="{height}" fill="{background}"/>
+    {body}</svg>
 
     """
-  image.xml()
+  file.xml()
 }
 
 fn radius(strip: Strip) -> F64 { F64(strip.diameter) / 2 }
@@ -44,15 +49,22 @@ fn sunlight_gradient(radius: F64) -> Html {
 
 fn cell(strip: Strip, index: Int, moon: Moon) -> Html {
   size = F64(strip.cell_size())
-  disk = Disk.new(moon.phase)
   """
     <g transform="translate({size * (F64(index) + 0.5)} {size / 2})">
     <title>{moon.line()}</title>
-    <circle r="{radius(strip)}" fill="{color(light.night(moon.phase, strip.has_earthshine))}"/>
-    <path d="{lit_outline(disk, radius(strip))}" transform="{rotation(disk)}" fill="url(#sunlight)"/>
+    {shaded_disk(strip, moon.phase)}
     {caption(moon, size)}
     </g>
 
+    """
+}
+
+// This is centered on the origin.
+pub fn shaded_disk(strip: Strip, moon: Phase) -> Html {
+  disk = Disk.new(moon)
+  """
+    <circle r="{radius(strip)}" fill="{color(light.night(moon, strip.has_earthshine))}"/>
+    <path d="{lit_outline(disk, radius(strip))}" transform="{rotation(disk)}" fill="url(#sunlight)"/>
     """
 }
 

@@ -1,5 +1,5 @@
 import ./disk { Diameter }
-import ./phase { Degrees, Phase }
+import ./phase { Degrees }
 import ./ppm
 import ./svg_viewer { Viewer }
 

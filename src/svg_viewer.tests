@@ -3,9 +3,9 @@
 // picture.
 import codec
 
-type Tag { name: Text, attributes: Map<Text, Text> }
+pub data Tag { name: Text, attributes: Map<Text, Text> }
 
-fn Tag.read(text: Str) -> Tag {
+pub fn Tag.read(text: Str) -> Tag {
   source = text.cut('>').0.replace("'", "\"")
   (name, rest) = source.cut(' ')
   parts = (rest else "").split('"').list()
@@ -19,19 +19,21 @@ fn Tag.read(text: Str) -> Tag {
 
 fn Tag.expect_only(self, names: Str) { expect @attributes.keys().join(" ") == names }
 
-fn Tag.value(self, name: Str) -> Str {
+pub fn Tag.value(self, name: Str) -> Str {
   @attributes.get(name) else panic("there's no such attribute")
 }
 
-fn Tag.number(self, name: Str) -> F64 { @value(name).to_float() else panic("it isn't a number") }
+pub fn Tag.number(self, name: Str) -> F64 {
+  @value(name).to_float() else panic("it isn't a number")
+}
 
-fn Tag.transform(self, kind: Str) -> List<F64> {
+pub fn Tag.transform(self, kind: Str) -> List<F64> {
   numbers(@value("transform").strip_prefix("{kind}(")?.strip_suffix(")") else panic("it's unknown"))
 }
 
 fn numbers(text: Str) -> List<F64> { text.words().filter_map(word => word.to_float()) }
 
-fn color_of(text: Str) -> List<u8> {
+pub fn color_of(text: Str) -> List<u8> {
   codec.from_hex(text.trim_prefix("#")) else panic("it isn't a color")
 }
 
@@ -87,10 +89,17 @@ pub type Viewer { shapes: List<Shape> = [], gradients: Map<Text, Gradient> = Map
 pub fn Viewer.open(image: Str) -> Viewer {
   var viewer = Viewer {}, origin: List<F64> = [0, 0], gradient = ""
   for text in image.split('<') {
+    if text.starts_with("/g>") { origin = [0, 0] }
     if text == "" or text.starts_with("/") { continue }
     tag = Tag.read(text)
     var matrix: List<F64> = [1, 0, 0, 1, 0, 0]
     outline: Outline = match tag.name[..] {
+      // Corners are taken to be square.
+      "rect" if tag.attributes.has("x") => {
+        tag.expect_only("x y width height rx fill")
+        matrix = [1, 0, 0, 1, tag.number("x"), tag.number("y")]
+        :rectangle(tag.number("width"), tag.number("height"))
+      }
       "rect" => {
         tag.expect_only("width height fill")
         :rectangle(tag.number("width"), tag.number("height"))
@@ -126,6 +135,14 @@ pub fn Viewer.open(image: Str) -> Viewer {
         edit current = viewer.gradients.get(gradient) else panic("a stop is outside a gradient")
         expect current.stops.all(stop => stop.0 < tag.number("offset"))
         current.stops.push((tag.number("offset"), color_of(tag.value("stop-color"))))
+        continue
+      }
+      "g" if tag.attributes.has("id") => {
+        tag.expect_only("id")
+        continue
+      }
+      "g" if tag.attributes.has("text-rendering") => {
+        tag.expect_only("font-family text-rendering")
         continue
       }
       "g" if not tag.attributes.has("font-size") => {
