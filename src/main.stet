@@ -5,13 +5,16 @@ import sockets
 import tasks
 import time
 import tzdata
+import ./calendar { Page, WeekStart }
 import ./clocks { LocalClock }
 import ./disk { Diameter }
+import ./events
 import ./nights { ClockTime, Night }
 import ./phase { Degrees, Phase, within_turn }
 import ./ppm
 import ./strip { Moon, Strip, moons_of }
 import ./svg
+import ./svg_page
 
 // Prints the moon's phase name, lit fraction and age, and with --out draws it.
 data Options {
@@ -24,6 +27,7 @@ data Options {
 type Command =
   | night(dates: Nights, DefaultTime)  // each night, as 2027-01-15 or 2027-01-15T21:30-05:00
   | month(month: time.YearMonth, DefaultTime)  // every night of a month, such as 2027-01
+  | calendar(month: time.YearMonth, DefaultTime, Week)  // a month's events, and its page by weeks
   | elongation(degrees: F64, Limb)  // 0 is new, 90 first quarter, 180 full, 270 last quarter
 
 type Nights = List<Night> where it.size > 0, "needs at least one date"
@@ -32,6 +36,10 @@ data DefaultTime {
   at: ClockTime = nights.evening,  // the time for a date that has none, as 21:00 or 21:00-05:00
   zone: Text?,  // the zone for times with no offset, such as America/New_York (by default UTC)
 } where zone is none or at.offset_minutes is none, "--zone can't go with an offset or Z in --at"
+
+data Week {
+  week_start: WeekStart = :monday,  // the page's first column
+}
 
 data Limb {
   limb: F64?,  // where the bright limb faces: 0 is up, 90 left, 180 down, 270 right
@@ -42,6 +50,7 @@ Options is cli.Cli {
 }
 
 DefaultTime is cli.Cli { at as "--at TIME", zone as "--zone NAME" }
+Week is cli.Cli { week_start as "--week-start" }
 Limb is cli.Cli { limb as "--limb DEGREES" }
 
 // A float holds 360.1 less closely than it holds 0.1, so what's left after taking off whole turns
@@ -58,18 +67,61 @@ fn DefaultTime.clock(self, offset: time.Offset) -> LocalClock {
   :zoned(tzdata.load(name) else fail cli.invalid("moon", "unknown zone {name}"))
 }
 
-fn Command.moons(self) -> List<Moon> {
-  match self {
+type Report = strip(Strip) | page(Page)
+
+fn Options.strip_of(self, take moons: List<Moon>) -> Strip {
+  Strip {
+    diameter: @size else if moons.size == 1 { 400 } else { 120 },
+    moons,
+    has_earthshine: not @no_earthshine,
+  }
+}
+
+fn Options.report(self) -> Report {
+  match @command {
     :night(dates, options) => {
       clock = options.clock(0)
-      dates.map(night => Moon.at(clock.resolve(night.date, night.at else options.at)))
+      moons = dates.map(night => Moon.at(clock.resolve(night.date, night.at else options.at)))
+      :strip(@strip_of(moons))
     }
-    :month(month, options) => moons_of(month, options.at, options.clock(0))
+    :month(month, options) => :strip(@strip_of(moons_of(month, options.at, options.clock(0))))
+    :calendar(month, options, week) => {
+      clock = options.clock(options.at.offset_minutes else 0)
+      :page(Page {
+        month,
+        week_start: week.week_start,
+        drawn_for: options.at.time_of_day,
+        strip: @strip_of(moons_of(month, options.at, clock)),
+        events: events.in_month(month, clock),
+        clock,
+      })
+    }
     :elongation(degrees, options) => {
       elongation = typed_angle(degrees)
-      limb = options.limb.map(typed_angle)
-      [Moon { label: "elongation {elongation}", phase: Phase.from_elongation(elongation, limb) }]
+      phase = Phase.from_elongation(elongation, options.limb.map(typed_angle))
+      :strip(@strip_of([Moon { label: "elongation {elongation}", phase }]))
     }
+  }
+}
+
+fn Report.lines(self) -> List<Text> {
+  match self {
+    :strip(strip) => strip.moons.map(moon => moon.line())
+    :page(page) => page.events.map(event => event.line())
+  }
+}
+
+fn Report.svg(self) -> Text {
+  match self {
+    :strip(strip) => svg.document(strip)
+    :page(page) => svg_page.document(page)
+  }
+}
+
+fn Report.write_ppm<E>(self, add: fn([u8]) fails E) {
+  match self {
+    :strip(strip) => ppm.write(strip, add)
+    :page(page) => ppm.write_page(page, add)
   }
 }
 
@@ -80,10 +132,10 @@ fn format_of(file_name: Str) -> Format? {
   Format.from_name((try extension).lower_ascii())
 }
 
-fn save(strip: Strip, format: Format, path: Path) {
+fn save(report: Report, format: Format, path: Path) {
   match format {
-    :svg => io.save(path, svg.document(strip))
-    :ppm => io.save_with(path, add => ppm.write(strip, pixels => {
+    :svg => io.save(path, report.svg())
+    :ppm => io.save_with(path, add => report.write_ppm(pixels => {
       if not tasks.yield_now() { fail io.error(path, :canceled) }
       add(pixels)
     }))
@@ -92,9 +144,9 @@ fn save(strip: Strip, format: Format, path: Path) {
 
 // Returns the exit code. A signal such as Ctrl-C cancels the save before it ends the program, so
 // that the unfinished file, which is hidden and can be gigabytes, is removed.
-fn save_until_signal(strip: Strip, format: Format, path: Path) -> u8 {
+fn save_until_signal(report: Report, format: Format, path: Path) -> u8 {
   (exit_code, received) = sockets.until_signal([:int, :term, :hup], 5s, () => {
-    save(strip, format, path) catch e {
+    save(report, format, path) catch e {
       return if e.reason is :canceled { 1 } else { io.report(1, "moon: {e}") }
     }
 
@@ -108,20 +160,15 @@ fn save_until_signal(strip: Strip, format: Format, path: Path) -> u8 {
 
 fn main() -> u8 {
   options = cli.read<Options>("moon") catch e { return cli.report(e) }
-  moons = options.command.moons() catch e { return cli.report(e) }
-  strip = Strip {
-    diameter: options.size else if moons.size == 1 { 400 } else { 120 },
-    moons,
-    has_earthshine: not options.no_earthshine,
-  }
+  report = options.report() catch e { return cli.report(e) }
 
   if options.out is some(file) {
     format = format_of(file.text())
       else return cli.report(cli.invalid("moon", "--out has to end in .svg or .ppm"))
-    exit_code = save_until_signal(strip, format, file.path())
+    exit_code = save_until_signal(report, format, file.path())
     if exit_code != 0 { return exit_code }
   }
 
-  for moon in strip.moons { Console.print(moon.line()) }
+  for line in report.lines() { Console.print(line) }
   0
 }

@@ -226,7 +226,7 @@ test "a month's lines and captions follow the clocks when they change" with scen
 }
 
 test "an unknown zone is refused, and so is a zone with an offset in --at" with scenarios {
-  command = each("night 2027-03-01T21:00", "month 2027-03")
+  command = each("night 2027-03-01T21:00", "month 2027-03", "calendar 2027-03")
   with_tool(() => {
     for name in ["America/Springfield", "America", "../UTC", "+05:30"] {
       expect_refusal("{command} --zone {name}", name)
@@ -234,6 +234,111 @@ test "an unknown zone is refused, and so is a zone with an offset in --at" with 
 
     for at in ["21:00Z", "21:00+00:00", "21:00-05:00"] {
       expect_refusal("{command} --zone Europe/London --at {at}", "--zone")
+    }
+  })
+}
+
+test "a calendar prints the month's events in local time" with scenarios {
+  with_tool(() => {
+    expect_line(
+      "calendar 2027-03 --zone America/New_York --out march.svg",
+      """
+        2027-03-08 04:29-05:00: New Moon
+        2027-03-15 12:25-04:00: First Quarter
+        2027-03-22 06:43-04:00: Full Moon
+        2027-03-29 20:54-04:00: Last Quarter
+        """,
+    )
+
+    expect_line(
+      "calendar 2018-02 --week-start sunday --size 20 --out february.ppm",
+      """
+        2018-02-07 15:54Z: Last Quarter
+        2018-02-15 21:05Z: New Moon
+        2018-02-23 08:09Z: First Quarter
+        """,
+    )
+
+    expect_line(
+      "calendar 2027-09 --zone Australia/Sydney",
+      """
+        2027-09-01 03:41+10:00: New Moon
+        2027-09-08 04:31+10:00: First Quarter
+        2027-09-16 09:03+10:00: Full Moon
+        2027-09-23 20:20+10:00: Last Quarter
+        2027-09-30 12:36+10:00: New Moon
+        """,
+    )
+
+    expect_line(
+      "calendar 2027-09 --at 20:00+05:30",
+      """
+        2027-09-08 00:01+05:30: First Quarter
+        2027-09-16 04:33+05:30: Full Moon
+        2027-09-23 15:50+05:30: Last Quarter
+        2027-09-30 08:06+05:30: New Moon
+        """,
+    )
+
+    expect read_file("march.svg") is some(image) and image.contains(">06:43</text>")
+    expect read_file_bytes("february.ppm") is some(file) and file.starts_with("P6\n168 120\n")
+  })
+}
+
+test "night gives each of a calendar's times the same name" with scenarios {
+  month = each("0000-01", "1883-11", "2042-04", "9999-12")
+  options = each("--zone America/New_York", "--zone Pacific/Auckland", "--at 12:00-23:59", "")
+  with_tool(() => {
+    printed = run_command("calendar {month} {options}".trim()).stdout
+    expect printed.lines().size >= 4
+    for line in printed.lines() {
+      expect line.starts_with(month)
+      when = line.cut_text(": ").0.replace(" ", "T")
+      expect run_command("night {when}").stdout.starts_with("{line}, ")
+    }
+  })
+}
+
+// Each disk's two shapes, in order.
+fn disks_in(arguments: Str) -> List<Text> {
+  picture(arguments, "moons.svg")
+    .utf8_lossy()
+    .lines()
+    .filter(line => line.starts_with("<circle") or line.starts_with("<path"))
+    .map(line => "{line}")
+}
+
+test "a calendar's page has the moons that month draws with the same options" with scenarios {
+  arguments = each(
+    "2027-03",
+    "2027-03 --zone America/New_York --at 02:30 --size 33",
+    "2027-03 --at 23:00-08:00 --no-earthshine",
+    "2011-12 --zone Pacific/Apia",
+  )
+  with_tool(() => {
+    disks = disks_in("calendar {arguments}")
+    expect disks.size == 2 * 31
+    expect disks == disks_in("month {arguments}")
+  })
+}
+
+test "a page says what its moons are drawn for" with scenarios {
+  with_tool(() => {
+    image = picture("calendar 2027-09 --at 20:00+05:30", "page.svg").utf8_lossy()
+    expect image.contains(">Moons drawn for 20:00, UTC+05:30</text>")
+  })
+}
+
+test "weeks begin on Monday or Sunday, and on no other day" with scenarios {
+  with_tool(() => {
+    usual = picture("calendar 2027-02 --size 10", "page.ppm")
+    expect usual.starts_with("P6\n84 48\n")
+    expect picture("calendar 2027-02 --size 10 --week-start monday", "page.ppm") == usual
+    expect picture("calendar 2027-02 --size 10 --week-start sunday", "page.ppm")
+      .starts_with("P6\n84 60\n")
+
+    for day in ["saturday", "Sunday", "sun", "7"] {
+      expect_refusal("calendar 2027-02 --week-start {day}", "has to be one of")
     }
   })
 }
@@ -349,14 +454,15 @@ fn saved_names() -> List<Text> {
 
 // Each sync takes a second here, so the signal comes at each stage of the save in turn.
 test "a save that's stopped leaves a whole picture, and no other file" with scenarios {
+  command = each("month", "calendar")
   name = each("moon.ppm", "moon.svg")
   signal = each(unix.SignalKind.int, :term, :hup)
   delay = each(500ms, 1500ms)
   with_tool(() => {
-    complete = picture("month 2027-01 --size 10", name)
+    complete = picture("{command} 2027-01 --size 10", name)
     earlier = picture("elongation 90 --size 2", name)
     scenarios.set_disk_fault(:slow(1s))
-    tool = scenarios.start_command("month 2027-01 --size 10 --out {name}")
+    tool = scenarios.start_command("{command} 2027-01 --size 10 --out {name}")
     scenarios.wait(delay)
     tool.signal(signal)
 
@@ -368,12 +474,13 @@ test "a save that's stopped leaves a whole picture, and no other file" with scen
 }
 
 test "a save that fails leaves the earlier picture, and no other file" with scenarios {
+  command = each("month", "calendar")
   name = each("moon.ppm", "moon.svg")
   fault = each(scenarios.DiskFault.full, :error)
   with_tool(() => {
     earlier = picture("elongation 90 --size 2", name)
     scenarios.set_disk_fault(fault)
-    result = run_command("month 2027-01 --size 10 --out {name}")
+    result = run_command("{command} 2027-01 --size 10 --out {name}")
 
     expect result.exit_code == 1
     expect result.stdout == ""

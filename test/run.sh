@@ -22,3 +22,11 @@ test "$(grep -c '<path ' month.svg)" -eq 31
 # The largest size, as an SVG, since its PPM would take 18 GB. The radius times cos 60 is 16,383.75.
 "$PROGRAM" elongation 60 --size 65535 --out largest.svg > /dev/null
 grep -q ' A 16383.75 32767.5 0 0 0 0 -32767.5 Z' largest.svg
+
+# A page, whose zone owes nothing to the machine's own settings.
+TZ=Asia/Tokyo TZDIR=/nowhere "$PROGRAM" calendar 2027-03 --zone America/New_York -o page.ppm > lines
+test "$(sed -n 3p lines)" = '2027-03-22 06:43-04:00: Full Moon'
+test "$(wc -c < page.ppm)" -eq $((16 + 1008 * 720 * 3))
+
+"$PROGRAM" calendar 9999-12 --zone Pacific/Kiritimati --size 65535 --out largest.svg > /dev/null
+test "$(grep -c '<circle r="32767.5"' largest.svg)" -eq 31
