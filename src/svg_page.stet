@@ -9,7 +9,7 @@ import ./svg
 // Lengths are in hundredths of the strip's square cell, so the page is alike at every size.
 const margin = 25
 const card_width = 120
-const card_height = 154
+const card_height = 162
 const gutter = 5
 const heading_height = 145
 const page_width = 2 * margin + 7 * card_width + 6 * gutter
@@ -38,7 +38,7 @@ pub fn document(page: Page) -> Text {
 
   width = pen.scaled(page_width).ceil()
   height = pen.scaled(top_of(grid.rows()) - gutter + margin).ceil()
-  body: Html = "<g font-family='sans-serif' text-rendering='geometricPrecision'>\n{parts}</g>\n"
+  body: Html = "<g font-family='sans-serif'>\n{parts}</g>\n"
   svg.image(page.strip, width, height, background, body)
 }
 
@@ -71,7 +71,7 @@ fn card(page: Page, pen: Pen, index: Size, left: Int, top: Int) -> Html {
   center = left + card_width / 2
 
   // The border is what shows around the sky, which stops short of the band.
-  (border, edge, foot) = if event is none { (card_border, 1, 1) } else { (gold, 2, 37) }
+  (border, edge, foot) = if event is none { (card_border, 1, 1) } else { (gold, 2, 41) }
   number_font = Font { size: 20, color: if event is none { bright } else { gold }, anchor: "start" }
   percent_font = Font { size: small_font, color: dim, anchor: "end" }
   var parts: List<Html> = [
@@ -80,7 +80,7 @@ fn card(page: Page, pen: Pen, index: Size, left: Int, top: Int) -> Html {
     pen.text("{date.day}", left + 8, top + 23, number_font),
     pen.text("{phase.lit_percent()} lit", left + card_width - 8, top + 21, percent_font),
     """
-      <g transform="translate({pen.scaled(center)} {pen.scaled(top + 72)})">
+      <g transform="translate({pen.scaled(center)} {pen.scaled(top + 75)})">
       {svg.shaded_disk(page.strip, phase)}
       </g>
 
@@ -89,8 +89,8 @@ fn card(page: Page, pen: Pen, index: Size, left: Int, top: Int) -> Html {
 
   if event is some(found) {
     font = Font { size: small_font, color: "#000000" }
-    parts.push(pen.text(found.name.title, center, top + 132, Font { ..font, weight: "bold" }))
-    parts.push(pen.text("{page.clock.shortest_form(found.at)}", center, top + 148, font))
+    parts.push(pen.text(found.name.title, center, top + 137, Font { ..font, weight: "bold" }))
+    parts.push(pen.text("{page.clock.shortest_form(found.at)}", center, top + 155, font))
   }
 
   "<g id='day-{date.day}'>\n{parts}</g>\n"

@@ -137,14 +137,7 @@ pub fn Viewer.open(image: Str) -> Viewer {
         current.stops.push((tag.number("offset"), color_of(tag.value("stop-color"))))
         continue
       }
-      "g" if tag.attributes.has("id") => {
-        tag.expect_only("id")
-        continue
-      }
-      "g" if tag.attributes.has("text-rendering") => {
-        tag.expect_only("font-family text-rendering")
-        continue
-      }
+      "g" if tag.attributes.keys().join(" ") is "id" | "font-family" => continue
       "g" if not tag.attributes.has("font-size") => {
         tag.expect_only("transform")
         origin = tag.transform("translate")
