@@ -28,6 +28,12 @@ pub fn LocalTime.moment(self) -> Moment { @date.at(@time_of_day) - 1m * @offset_
 
 // Cuts off any seconds, toward zero. A zone's own conversions keep them, so they aren't used here.
 pub fn LocalClock.offset_at(self, moment: Moment) -> Offset {
+  claim if self is :fixed(offset) { result == offset }
+  claim if self is :zoned(rules) {
+    seconds = rules.offset_at(moment).seconds
+    if seconds >= 0 { 0 <= seconds - 60 * result < 60 } else { -60 < seconds - 60 * result <= 0 }
+  }
+
   match self {
     :fixed(offset) => offset
     :zoned(rules) => rules.offset_at(moment).seconds / 60
@@ -36,6 +42,13 @@ pub fn LocalClock.offset_at(self, moment: Moment) -> Offset {
 
 // Returns none if the clock's date is outside the years 0 to 9999.
 pub fn LocalClock.local_time(self, moment: Moment) -> LocalTime? {
+  claim (result is not none)
+    == (time.min_millis <= moment.ms() + 60_000 * @offset_at(moment) <= time.max_millis)
+  claim if result is some(local) { local.offset_minutes == @offset_at(moment) }
+
+  // It names the same moment, to the millisecond.
+  claim if result is some(local) { local.moment().ms() == moment.ms() }
+
   offset_minutes = @offset_at(moment)
   shown = moment + 1m * offset_minutes
   if not time.min_millis <= shown.ms() <= time.max_millis { return none }
@@ -45,6 +58,10 @@ pub fn LocalClock.local_time(self, moment: Moment) -> LocalTime? {
 
 // Gives a time this clock's offset, unless it has one of its own.
 pub fn LocalClock.resolve(self, date: Date, at: ClockTime) -> LocalTime {
+  claim result.date == date and result.time_of_day == at.time_of_day
+  claim if at.offset_minutes is some(own) { result.offset_minutes == own }
+  claim if at.offset_minutes is none and self is :fixed(offset) { result.offset_minutes == offset }
+
   LocalTime {
     date,
     time_of_day: at.time_of_day,
@@ -55,6 +72,8 @@ pub fn LocalClock.resolve(self, date: Date, at: ClockTime) -> LocalTime {
 // Leaves out the offset, unless the time would then mean another moment, as it would in the second
 // pass through a repeated hour.
 pub fn LocalClock.shortest_form(self, local: LocalTime) -> ClockTime {
+  claim @resolve(local.date, result) == local
+
   bare = ClockTime { time_of_day: local.time_of_day }
   if @resolve(local.date, bare) == local { return bare }
 
