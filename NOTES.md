@@ -1,13 +1,18 @@
 # Notes
 
 ## Open questions about the spec
-None.
+- Should `--earthshine` be allowed to outshine the lit part? Its ticket asks for up to 20 times the
+  light, but the spec says that earthshine is never brighter than the darkest lit pixel. At 20, a thin
+  crescent's dark part would be about 173, 191, 231, beside a lit limb of 160, 157, 152. The spec's
+  rule is kept, so the dark part stops at 113, 125, 152. A TIMES of up to 7.875 is always given in
+  full, and so is 20 from an elongation of 129 to 231.
 
 ## Rules that must always hold
 1. The share of the disk's pixels that are lit is (1 − cos phase angle)/2, to within one row of pixels.
 2. The terminator is a half-ellipse whose half-width is the radius times |cos phase angle|, and the
    lit side faces the way of the bright limb's angle.
-3. Earthshine is never brighter than the darkest lit pixel, and with it turned off there is none.
+3. Earthshine is never brighter than the darkest lit pixel, whatever `--earthshine` asks for, and with
+   it turned off there is none.
 4. The phase name depends only on the whole age, from 0 to 29 days. Each of the eight names has one
    unbroken run of ages, and the last name wraps around to the new moon.
 5. The moon for a date is the one in the sky then: its fraction, age and bright limb agree with an
@@ -17,6 +22,10 @@ None.
 7. Each day of the month is on a calendar's page once, under its weekday, with `month`'s moon for that
    night and just the events of that local date.
 8. Giving `night` any printed date, time and offset yields the phase name that was printed beside them.
+9. `--earthshine 1` gives the same file as leaving the option out, byte for byte.
+10. `--earthshine` changes only the dark part of each disk, and not the lit part, the sky or the
+    lettering.
+11. A larger `--earthshine` never makes any pixel darker.
 
 ## Other rules
 - The phase angle is 0° at new moon and 180° at full. A given elongation is taken as this angle. For a
@@ -45,7 +54,11 @@ None.
   rounded to nine decimal places.
 - Nights are printed and drawn in the order given, repeats included.
 - A PPM's edges aren't smoothed, so that each pixel is plainly lit or unlit.
-- Earthshine is strongest at new moon, and fades to a quarter of that at full.
+- Earthshine is strongest at new moon, and fades to a quarter of that at full. `--earthshine`
+  multiplies that light, up to a ceiling that keeps its tint. Moons at the ceiling have the same dark
+  part, so the fading only shows below it.
+- The ceiling is where red, green or blue would pass that of the sunlit limb, which is the darkest that
+  a lit pixel can be. It's the same for every size and format, even if a moon has no lit pixel.
 - The picture replaces any file of its name. If it can't be saved, no lines are printed.
 - A save that fails, or is stopped by Ctrl-C, SIGTERM or SIGHUP, leaves no unfinished file. A hidden
   one can be left by a forced kill, a second Ctrl-C, or a disk that's still busy 5 seconds after the
