@@ -12,9 +12,16 @@ const earthlit_ground = rgb(0.021, 0.026, 0.04)
 // The brightness of the limb, as a share of that in the middle of the disk.
 const limb_brightness: F32 = 0.35
 
-// The least earthshine, as a share of the most. It's above zero so that a gibbous moon's dark part
-// can still be made out.
+// The least earthshine, as a share of a new moon's. It's above zero so that a gibbous moon's dark
+// part can still be made out.
 const least_earthshine: F32 = 0.25
+
+// The ceiling for earthshine, as a multiple of `earthlit_ground`. Any more, and its blue would
+// outshine the sunlit limb's. Red and green are further from the limb's.
+const most_earthshine: F32 = sunlight(0).b / earthlit_ground.b
+
+// How many times its usual light the earthshine has.
+pub type Boost = F64 where 1.0 <= it <= 20.0, "has to be from 1 to 20"
 
 type Share = F32 where 0.0 <= it <= 1.0
 
@@ -25,35 +32,53 @@ pub fn sunlight(facing: Facing) -> Rgb {
   sunlit_ground * mix(limb_brightness, 1, facing)
 }
 
-// The moon sees a full Earth when it's new itself, so earthshine fades as the moon fills.
-fn earthshine(earth_lit: Share) -> Rgb {
-  black.mix(earthlit_ground, mix(least_earthshine, 1, earth_lit))
+// The moon sees a full Earth when it's new itself, so earthshine fades as the moon fills. The
+// ceiling applies to the whole color, so that the tint is kept.
+fn earthshine(earth_lit: Share, boost: Boost) -> Rgb {
+  earthlit_ground * min(mix(least_earthshine, 1, earth_lit) * F32(boost), most_earthshine)
 }
 
-// The color of the disk's dark part.
-pub fn night(moon: Phase, has_earthshine: Bool) -> Rgb {
+// The color of the disk's dark part. With no `boost`, earthshine is turned off.
+pub fn night(moon: Phase, boost: Boost?) -> Rgb {
   // Without earthshine, the dark part is black.
-  claim if not has_earthshine { result == rgb(0, 0, 0) }
+  claim if boost is none { result == rgb(0, 0, 0) }
 
-  // Earthshine is under a fifth as bright as any sunlit point, in each of red, green and blue.
+  // However far it's turned up, earthshine is no brighter than any sunlit point, in each of red,
+  // green and blue.
   claim every facing: Facing {
-    result.r * 5 < sunlight(facing).r
-      and result.g * 5 < sunlight(facing).g
-      and result.b * 5 < sunlight(facing).b
+    result.r <= sunlight(facing).r
+      and result.g <= sunlight(facing).g
+      and result.b <= sunlight(facing).b
+  }
+
+  // Nor is any of its bytes above any of a sunlit point's.
+  claim every facing: Facing {
+    every dark in srgb_bytes(result), lit in srgb_bytes(sunlight(facing)) { dark <= lit }
+  }
+
+  // Unless it's turned up, it's under a fifth as bright as any sunlit point.
+  claim if (boost else 1) == 1 {
+    every facing: Facing {
+      result.r * 5 < sunlight(facing).r
+        and result.g * 5 < sunlight(facing).g
+        and result.b * 5 < sunlight(facing).b
+    }
+  }
+
+  // As a file holds them, its brightest byte is then under half of any sunlit point's darkest.
+  claim if (boost else 1) == 1 {
+    every facing: Facing {
+      every dark in srgb_bytes(result), lit in srgb_bytes(sunlight(facing)) { 2 * dark < lit }
+    }
   }
 
   // Earthshine that's turned on is never black.
-  claim if has_earthshine { result.r > 0.004 and result.g > 0.004 and result.b > 0.004 }
-
-  // As a file holds them, its brightest byte is under half of any sunlit point's darkest.
-  claim every facing: Facing {
-    every dark in srgb_bytes(result), lit in srgb_bytes(sunlight(facing)) { 2 * dark < lit }
-  }
+  claim if boost is not none { result.r > 0.004 and result.g > 0.004 and result.b > 0.004 }
 
   // In a file too, it's black just when it's turned off.
-  claim every byte in srgb_bytes(result) { (byte > 0) == has_earthshine }
+  claim every byte in srgb_bytes(result) { (byte > 0) == (boost is not none) }
 
-  if has_earthshine { earthshine(F32(1 - moon.lit_fraction())) } else { black }
+  earthshine(F32(1 - moon.lit_fraction()), boost else return black)
 }
 
 // Red, green and blue, as a picture file holds them.

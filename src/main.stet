@@ -73,7 +73,7 @@ fn Options.strip_of(self, take moons: List<Moon>) -> Strip {
   Strip {
     diameter: @size else if moons.size == 1 { 400 } else { 120 },
     moons,
-    has_earthshine: not @no_earthshine,
+    earthshine: if @no_earthshine { none } else { 1.0 },
   }
 }
 

@@ -4,6 +4,7 @@ import ./calendar { Page, WeekStart }
 import ./clocks { LocalClock }
 import ./disk { Diameter }
 import ./events
+import ./light { Boost }
 import ./nights
 import ./strip { Strip, moons_of }
 
@@ -11,7 +12,7 @@ pub fn sample_page(
   month: YearMonth,
   week_start: WeekStart,
   diameter: Diameter,
-  has_earthshine: Bool = true,
+  earthshine: Boost? = 1.0,
   clock: LocalClock = :fixed(0),
 ) -> Page {
   Page {
@@ -19,7 +20,7 @@ pub fn sample_page(
     week_start,
     clock,
     drawn_for: nights.evening.time_of_day,
-    strip: Strip { moons: moons_of(month, nights.evening, clock), diameter, has_earthshine },
+    strip: Strip { moons: moons_of(month, nights.evening, clock), diameter, earthshine },
     events: events.in_month(month, clock),
   }
 }

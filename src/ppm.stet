@@ -39,9 +39,9 @@ type Cell { disk: Disk, night: [u8; 3] }
 
 fn Cell.new(strip: Strip, moon: Phase) -> Cell {
   claim identical(result.disk, Disk.new(moon))
-  claim result.night == light.srgb_bytes(light.night(moon, strip.has_earthshine))
+  claim result.night == light.srgb_bytes(light.night(moon, strip.earthshine))
 
-  Cell { disk: Disk.new(moon), night: light.srgb_bytes(light.night(moon, strip.has_earthshine)) }
+  Cell { disk: Disk.new(moon), night: light.srgb_bytes(light.night(moon, strip.earthshine)) }
 }
 
 // This is inline for speed, since it runs for every pixel.

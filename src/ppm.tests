@@ -1,12 +1,13 @@
 import time { YearMonth }
 import ./calendar { WeekStart }
+import ./light { Boost }
 import ./page_samples { sample_page, weeks_of }
 import ./phase { Degrees }
 import ./strip { Moon }
 
-fn strip_of(angles: [Degrees], limb: Degrees?, diameter: Int, has_earthshine: Bool) -> Strip {
+fn strip_of(angles: [Degrees], limb: Degrees?, diameter: Int, earthshine: Boost?) -> Strip {
   moons = angles.map(angle => Moon { label: "", phase: Phase.from_elongation(angle, limb) })
-  Strip { moons, diameter, has_earthshine }
+  Strip { moons, diameter, earthshine }
 }
 
 // Checks the header, and returns the red, green and blue bytes that follow it.
@@ -19,7 +20,7 @@ fn pixels_of(strip: Strip, width: Int, height: Int) -> List<u8> {
 }
 
 test "moons are drawn from left to right, each in its own cell" {
-  pixels = pixels_of(strip_of([45, 180, 270], none, 8, true), 30, 10)
+  pixels = pixels_of(strip_of([45, 180, 270], none, 8, 1.0), 30, 10)
   var sketch = List<Text>()
   for row in pixels.chunks(90) {
     sketch.push(
@@ -50,8 +51,8 @@ test "the file has the right lit share, and earthshine is darker than every lit 
   angle: Degrees,
   limb: Degrees,
 ) {
-  plain = pixels_of(strip_of([angle], limb, 40, false), 48, 48)
-  shining = pixels_of(strip_of([angle], limb, 40, true), 48, 48)
+  plain = pixels_of(strip_of([angle], limb, 40, none), 48, 48)
+  shining = pixels_of(strip_of([angle], limb, 40, 1.0), 48, 48)
   var lit = List<u8>(), earthlit = List<u8>()
   for at in 0..plain.size by 3 {
     pixel = shining[at..at + 3]
@@ -67,6 +68,25 @@ test "the file has the right lit share, and earthshine is darker than every lit 
   expect (lit.size + earthlit.size) / 3 == disk_pixels
   expect (F64(lit.size / 3) - F64(disk_pixels) * (1 - angle.to_radians().cos()) / 2).abs() <= 40
   if earthlit.max() is some(brightest) and lit.min() is some(darkest) { expect brightest < darkest }
+}
+
+test "more earthshine leaves the sky and the lit part, darkens nothing and outshines nothing" (
+  angle: Degrees,
+  limb: Degrees,
+  one: Boost,
+  other: Boost,
+) {
+  plain = pixels_of(strip_of([angle], limb, 40, none), 48, 48)
+  dimmer = pixels_of(strip_of([angle], limb, 40, min(one, other)), 48, 48)
+  brighter = pixels_of(strip_of([angle], limb, 40, max(one, other)), 48, 48)
+  darkest_lit = plain.filter(byte => byte > 0).min() else 255
+  for at, byte in brighter {
+    if plain[at] > 0 or dimmer[at] == 0 {
+      expect plain[at] == dimmer[at] == byte
+    } else {
+      expect dimmer[at] <= byte <= darkest_lit
+    }
+  }
 }
 
 type SmallDiameter = Int where 1 <= it <= 12
@@ -97,9 +117,9 @@ test "a page is the strip cut into weeks, and black where there's no day" (
   month: YearMonth,
   week_start: WeekStart,
   diameter: SmallDiameter,
-  has_earthshine: Bool,
+  earthshine: Boost?,
 ) {
-  expect_strip_cut_into_weeks(sample_page(month, week_start, diameter, has_earthshine))
+  expect_strip_cut_into_weeks(sample_page(month, week_start, diameter, earthshine))
 }
 
 test "that holds for four weeks and for six, and in the first month and the last" {

@@ -4,6 +4,7 @@ import ./age
 import ./almanac
 import ./clocks { LocalClock, LocalTime }
 import ./disk { Diameter }
+import ./light { Boost }
 import ./nights { ClockTime }
 import ./phase { Phase }
 
@@ -31,7 +32,11 @@ pub fn Moon.line(self) -> Text {
   "{@label}: {@phase.name().title}, {@phase.figures()}"
 }
 
-pub data Strip { moons: List<Moon>, diameter: Diameter, has_earthshine: Bool }
+pub data Strip {
+  moons: List<Moon>,
+  diameter: Diameter,
+  earthshine: Boost?,  // none if it's turned off
+}
 
 // The sky on each side of a disk, in pixels.
 pub fn Strip.margin(self) -> Int { @diameter.ceil_div(10) }

@@ -63,7 +63,7 @@ fn cell(strip: Strip, index: Int, moon: Moon) -> Html {
 pub fn shaded_disk(strip: Strip, moon: Phase) -> Html {
   disk = Disk.new(moon)
   """
-    <circle r="{radius(strip)}" fill="{color(light.night(moon, strip.has_earthshine))}"/>
+    <circle r="{radius(strip)}" fill="{color(light.night(moon, strip.earthshine))}"/>
     <path d="{lit_outline(disk, radius(strip))}" transform="{rotation(disk)}" fill="url(#sunlight)"/>
     """
 }

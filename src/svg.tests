@@ -1,11 +1,12 @@
 import ./disk { Diameter }
+import ./light { Boost }
 import ./phase { Degrees }
 import ./ppm
 import ./svg_viewer { Viewer }
 
-fn drawing(angles: [Degrees], limb: Degrees? = none, has_earthshine: Bool = true) -> Text {
+fn drawing(angles: [Degrees], limb: Degrees? = none, earthshine: Boost? = 1.0) -> Text {
   moons = angles.map(angle => Moon { label: "<label>", phase: Phase.from_elongation(angle, limb) })
-  document(Strip { moons, diameter: 200, has_earthshine })
+  document(Strip { moons, diameter: 200, earthshine })
 }
 
 fn numbers_between(text: Str, start: Str, end: u8) -> List<F64> {
@@ -40,7 +41,7 @@ test "the lit part darkens toward the limb, and earthshine can be turned off" {
   expect drawing([90]).contains("<stop offset='0' stop-color='#fffcf3'/>")
   expect drawing([90]).contains("<stop offset='1' stop-color='#a09d98'/>")
   expect drawing([90]).contains("<circle r=\"100\" fill=\"#1e222c\"/>")
-  expect drawing([90], has_earthshine: false).contains("<circle r=\"100\" fill=\"#000000\"/>")
+  expect drawing([90], earthshine: none).contains("<circle r=\"100\" fill=\"#000000\"/>")
 }
 
 test "each moon has its own cell and caption" {
@@ -77,19 +78,15 @@ test "a viewer shows the PPM's pixels, with the same limb darkening" (
   first: Phase,
   second: Phase,
   diameter: SmallDiameter,
-  has_earthshine: Bool,
+  earthshine: Boost?,
 ) {
   moons = [first, second].map(phase => Moon { label: "", phase })
-  expect_same_as_ppm(Strip { moons, diameter, has_earthshine })
+  expect_same_as_ppm(Strip { moons, diameter, earthshine })
 }
 
 test "it does so at the default size, for a crescent, a gibbous and a full moon" {
   phase = Phase.from_elongation(each(50.0, 230.0, 180.0), 293.0)
-  expect_same_as_ppm(Strip {
-    moons: [Moon { label: "", phase }],
-    diameter: 400,
-    has_earthshine: true,
-  })
+  expect_same_as_ppm(Strip { moons: [Moon { label: "", phase }], diameter: 400, earthshine: 1.0 })
 }
 
 // The model viewer draws no lettering, so this reads where each line of it would go.
@@ -97,7 +94,7 @@ test "a caption's lines are below the disk, apart, inside the picture and light"
   diameter: Diameter,
 ) {
   moon = Moon { label: "2027-01-15 21:00-05:00", phase: Phase.from_elongation(90) }
-  strip = Strip { moons: [moon], diameter, has_earthshine: true }
+  strip = Strip { moons: [moon], diameter, earthshine: 1.0 }
   image = document(strip)
   (_, some(lettering)) = image.cut_text("<g font-family") else panic("the caption is missing")
   usual_size = numbers_between(lettering, "font-size=\"", '"')[0]

@@ -3,6 +3,7 @@ import tzdata
 import ./calendar { WeekStart }
 import ./clocks { LocalClock }
 import ./disk { Diameter }
+import ./light { Boost }
 import ./page_samples { sample_page, weeks_of }
 import ./svg_viewer { Tag, Viewer, color_of }
 
@@ -153,7 +154,7 @@ test "each day is there once, under its weekday, with its percentage and just it
 }
 
 test "a viewer shows each day's moon as it does in the strip" {
-  page = sample_page(month_of("2027-03"), :monday, 10, each(true, false))
+  page = sample_page(month_of("2027-03"), :monday, 10, each<Boost?>(1.0, 20.0, none))
   image = document(page)
   on_page = Viewer.open(image)
   in_strip = Viewer.open(svg.document(page.strip))
