@@ -9,6 +9,7 @@ import ./calendar { Page, WeekStart }
 import ./clocks { LocalClock }
 import ./disk { Diameter }
 import ./events
+import ./light { Boost }
 import ./nights { ClockTime, Night }
 import ./phase { Degrees, Phase, within_turn }
 import ./ppm
@@ -20,9 +21,10 @@ import ./svg_page
 data Options {
   out: cli.File?,       // save a picture, as FILE.svg or FILE.ppm
   size: Diameter?,      // a disk's diameter (by default 400 for one moon, 120 for several)
+  earthshine: Boost?,   // multiply the dark part's light by 1 (default) to 20, up to the lit limb's
   no_earthshine: Bool,  // leave the dark part black
   command: Command,
-}
+} where earthshine is none or not no_earthshine, "--earthshine can't go with --no-earthshine"
 
 type Command =
   | night(dates: Nights, DefaultTime)  // each night, as 2027-01-15 or 2027-01-15T21:30-05:00
@@ -46,7 +48,10 @@ data Limb {
 }
 
 Options is cli.Cli {
-  out as "-o --out FILE", size as "--size PIXELS", command as "COMMAND"
+  out as "-o --out FILE",
+  size as "--size PIXELS",
+  earthshine as "--earthshine TIMES",
+  command as "COMMAND"
 }
 
 DefaultTime is cli.Cli { at as "--at TIME", zone as "--zone NAME" }
@@ -73,7 +78,7 @@ fn Options.strip_of(self, take moons: List<Moon>) -> Strip {
   Strip {
     diameter: @size else if moons.size == 1 { 400 } else { 120 },
     moons,
-    earthshine: if @no_earthshine { none } else { 1.0 },
+    earthshine: if @no_earthshine { none } else { @earthshine else 1.0 },
   }
 }
 

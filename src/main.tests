@@ -1,4 +1,5 @@
 // These tests run the real main on a simulated machine.
+import codec
 import time
 import unix
 import server/scenarios { CommandResult, read_file, read_file_bytes, run_command }
@@ -100,6 +101,121 @@ test "--no-earthshine leaves every dark part of a strip black" with scenarios {
       pixels = picture("{arguments} --size 10 --no-earthshine", "strip.ppm").cut_bytes("\n255\n").1
       expect pixels is some(bytes) and bytes.all(byte => byte == 0 or byte > 148)
     }
+  })
+}
+
+test "--earthshine changes no line, with a picture or without" with scenarios {
+  with_tool(() => {
+    expect_line(
+      "night 2027-03-18 2027-03-19 --zone America/New_York --earthshine 2.5",
+      """
+        2027-03-18 21:00-04:00: Waxing Gibbous, 85.2% lit, 10.6 days old
+        2027-03-19 21:00-04:00: Waxing Gibbous, 92.5% lit, 11.6 days old
+        """,
+    )
+
+    expect saved_names().is_empty()
+
+    expect_line(
+      "elongation 90 --earthshine 4 --size 60 --out quarter.ppm",
+      "elongation 90: First Quarter, 50.0% lit, 7.3 days old",
+    )
+
+    expect_line(
+      "elongation 150 --earthshine 20 --out gibbous.svg",
+      "elongation 150: Waxing Gibbous, 93.3% lit, 12.3 days old",
+    )
+
+    expect_line(
+      "calendar 2027-05 --zone Europe/Berlin --earthshine 1.5 --out may.svg",
+      """
+        2027-05-06 12:58+02:00: New Moon
+        2027-05-13 06:43+02:00: First Quarter
+        2027-05-20 12:59+02:00: Full Moon
+        2027-05-28 15:58+02:00: Last Quarter
+        """,
+    )
+  })
+}
+
+// This reads the disk's leftmost pixel, which is dark while the moon waxes.
+fn expect_dark_part(arguments: Str, color: [u8]) {
+  file = picture("{arguments} --size 60", "moon.ppm")
+  pixels = file.strip_prefix("P6\n72 72\n255\n") else panic("the header is wrong")
+  expect pixels[3 * (36 * 72 + 6)..][..3] == color
+  expect disks_in(arguments)[0].contains("fill=\"#{codec.hex(color)}\"")
+}
+
+test "--earthshine brightens the dark part in both formats, as far as the limb" with scenarios {
+  with_tool(() => {
+    expect_dark_part("elongation 90", [30, 34, 44])
+    expect_dark_part("elongation 90 --earthshine 2.5", [51, 57, 71])
+    expect_dark_part("elongation 90 --earthshine 4", [65, 72, 89])
+    expect_dark_part("elongation 150 --earthshine 20", [100, 110, 134])
+    expect_dark_part("elongation 30 --earthshine 20", [113, 125, 152])
+  })
+}
+
+fn each_command() -> Str {
+  each("elongation 40", "night 2027-03-10 2027-03-19", "month 2027-03", "calendar 2027-03")
+}
+
+test "--earthshine 1 is the default" with scenarios {
+  command = "{each_command()} --size 10"
+  name = each("moon.ppm", "moon.svg")
+  with_tool(() => {
+    expect picture("{command} --earthshine 1", name) == picture(command, name)
+  })
+}
+
+test "in a PPM, --earthshine brightens every dark part and nothing else" with scenarios {
+  command = "{each_command()} --size 10"
+  with_tool(() => {
+    without = picture("{command} --no-earthshine", "moon.ppm")
+    usual = picture(command, "moon.ppm")
+    boosted = picture("{command} --earthshine 20", "moon.ppm")
+    expect boosted.size == usual.size and usual != without
+    for at, byte in boosted {
+      if usual[at] == without[at] {
+        expect byte == usual[at]
+      } else {
+        expect usual[at] < byte <= 152
+      }
+    }
+  })
+}
+
+test "in an SVG, it changes every disk's dark circle and nothing else" with scenarios {
+  command = each_command()
+  with_tool(() => {
+    usual = picture(command, "moon.svg").utf8_lossy()
+    boosted = picture("{command} --earthshine 20", "moon.svg").utf8_lossy()
+    expect boosted.size == usual.size
+    usual_lines = usual.lines()
+    for index, line in boosted.lines() {
+      if line.starts_with("<circle") {
+        expect line != usual_lines[index] and line.cut('#').0 == usual_lines[index].cut('#').0
+      } else {
+        expect line == usual_lines[index]
+      }
+    }
+  })
+}
+
+test "--earthshine is from 1 to 20, and can't go with --no-earthshine" with scenarios {
+  command = each_command()
+  with_tool(() => {
+    expect_refusal("elongation 90 --earthshine 0.9 --out dim.svg", "--earthshine")
+    expect_refusal("elongation 150 --earthshine 20.1", "--earthshine")
+    expect_refusal("month 2027-03 --earthshine bright", "--earthshine")
+    expect_refusal("month 2027-03 --earthshine 1 --no-earthshine --out march.ppm", "--earthshine")
+
+    for times in ["0", "-4", "0.99999999", "20.0000001", "nan", "inf", "1e999", "2,5", "4x", ""] {
+      expect_refusal("{command} --out moon.ppm --earthshine {times}".trim(), "--earthshine")
+    }
+
+    expect_refusal("--no-earthshine {command} --earthshine 4 --out moon.svg", "--earthshine")
+    expect saved_names().is_empty()
   })
 }
 
@@ -313,6 +429,7 @@ test "a calendar's page has the moons that month draws with the same options" wi
     "2027-03",
     "2027-03 --zone America/New_York --at 02:30 --size 33",
     "2027-03 --at 23:00-08:00 --no-earthshine",
+    "2027-03 --earthshine 12.5",
     "2011-12 --zone Pacific/Apia",
   )
   with_tool(() => {

@@ -6,6 +6,7 @@ set -eu
 echo 'elongation 90: First Quarter, 50.0% lit, 7.3 days old' | diff - lines
 
 "$PROGRAM" --help | grep -q usage
+"$PROGRAM" --help | grep -q -e '--earthshine TIMES'
 
 # A poster: 4,800 pixels square, after a header of 17 bytes.
 "$PROGRAM" elongation 130 --limb 300 --size 4000 --out poster.ppm > /dev/null
@@ -22,6 +23,10 @@ test "$(grep -c '<path ' month.svg)" -eq 31
 # The largest size, as an SVG, since its PPM would take 18 GB. The radius times cos 60 is 16,383.75.
 "$PROGRAM" elongation 60 --size 65535 --out largest.svg > /dev/null
 grep -q ' A 16383.75 32767.5 0 0 0 0 -32767.5 Z' largest.svg
+
+# With the most earthshine too, which stops at the limb's blue.
+"$PROGRAM" elongation 60 --size 65535 --earthshine 20 --out largest.svg > /dev/null
+grep -q '<circle r="32767.5" fill="#717d98"/>' largest.svg
 
 # A page, whose zone owes nothing to the machine's own settings.
 TZ=Asia/Tokyo TZDIR=/nowhere "$PROGRAM" calendar 2027-03 --zone America/New_York -o page.ppm > lines
