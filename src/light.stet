@@ -23,25 +23,44 @@ const most_earthshine: F32 = sunlight(0).b / earthlit_ground.b
 // How many times its usual light the earthshine has.
 pub type Boost = F64 where 1.0 <= it <= 20.0, "has to be from 1 to 20"
 
-type Share = F32 where 0.0 <= it <= 1.0
+pub type Share = F32 where 0.0 <= it <= 1.0
 
 // The linear law of limb darkening.
 pub fn sunlight(facing: Facing) -> Rgb {
-  claim result.r > 0.3 and result.g > 0.3 and result.b > 0.3
+  claim result.r > 0.314 and result.g > 0.314 and result.b > 0.314
 
   sunlit_ground * mix(limb_brightness, 1, facing)
 }
 
-// The moon sees a full Earth when it's new itself, so earthshine fades as the moon fills. The
-// ceiling applies to the whole color, so that the tint is kept.
-fn earthshine(earth_lit: Share, boost: Boost) -> Rgb {
-  earthlit_ground * min(mix(least_earthshine, 1, earth_lit) * F32(boost), most_earthshine)
+// The moon sees a full Earth when it's new itself, so earthshine fades as the moon fills.
+fn usual_strength(moon: Phase) -> Share {
+  claim result > 0.24
+
+  mix(least_earthshine, 1, F32(1 - moon.lit_fraction()))
+}
+
+fn earthshine(strength: Share, boost: Boost) -> Rgb {
+  // The boost is given in full, unless the blue would then pass the limb's.
+  claim (result.b - min(earthlit_ground.b * strength * F32(boost), sunlight(0).b)).abs() <= 1e-5
+
+  // The tint is the same at any boost.
+  claim (result.r * earthlit_ground.b - earthlit_ground.r * result.b).abs() <= 1e-7
+  claim (result.g * earthlit_ground.b - earthlit_ground.g * result.b).abs() <= 1e-7
+
+  claim if strength > 0.24 { result.r > 0.004 and result.g > 0.004 and result.b > 0.004 }
+  claim result.r < 0.3 and result.g < 0.3 and result.b <= sunlight(0).b
+  claim if boost == 1 { result.r < 0.05 and result.g < 0.05 and result.b < 0.05 }
+
+  earthlit_ground * min(strength * F32(boost), most_earthshine)
 }
 
 // The color of the disk's dark part. With no `boost`, earthshine is turned off.
 pub fn night(moon: Phase, boost: Boost?) -> Rgb {
   // Without earthshine, the dark part is black.
   claim if boost is none { result == rgb(0, 0, 0) }
+
+  // With it, the dark part has this moon's earthshine, at the boost that was asked for.
+  claim if boost is some(times) { identical(result, earthshine(usual_strength(moon), times)) }
 
   // However far it's turned up, earthshine is no brighter than any sunlit point, in each of red,
   // green and blue.
@@ -78,7 +97,38 @@ pub fn night(moon: Phase, boost: Boost?) -> Rgb {
   // In a file too, it's black just when it's turned off.
   claim every byte in srgb_bytes(result) { (byte > 0) == (boost is not none) }
 
-  earthshine(F32(1 - moon.lit_fraction()), boost else return black)
+  earthshine(usual_strength(moon), boost else return black)
+}
+
+// A larger boost never makes any of the dark part's bytes smaller.
+pub proof fn more_is_never_darker(strength: Share, less: Boost, more: Boost) {
+  require less <= more
+
+  spec dimmer = earthshine(strength, less)
+  spec brighter = earthshine(strength, more)
+  claim every channel in 0..3 { srgb_bytes(dimmer)[channel] <= srgb_bytes(brighter)[channel] }
+
+  spec weaker = min(strength * F32(less), most_earthshine)
+  spec stronger = min(strength * F32(more), most_earthshine)
+  product_keeps_order(strength, F32(less), F32(more))
+  product_keeps_order(earthlit_ground.r, weaker, stronger)
+  product_keeps_order(earthlit_ground.g, weaker, stronger)
+  product_keeps_order(earthlit_ground.b, weaker, stronger)
+  byte_keeps_order(dimmer.r, brighter.r)
+  byte_keeps_order(dimmer.g, brighter.g)
+  byte_keeps_order(dimmer.b, brighter.b)
+}
+
+proof fn product_keeps_order(factor: F32, less: F32, more: F32) {
+  require 0 <= factor <= 1, 0 <= less <= more <= 20
+
+  claim factor * less <= factor * more
+}
+
+proof fn byte_keeps_order(less: F32, more: F32) {
+  require less <= more
+
+  claim srgb_byte(less) <= srgb_byte(more)
 }
 
 // Red, green and blue, as a picture file holds them.
@@ -93,6 +143,8 @@ fn srgb_byte(brightness: F32) -> u8 {
   claim if brightness > 0.004 { result >= 13 }
   claim if brightness < 0.05 { result <= 63 }
   claim if brightness > 0.3 { result >= 149 }
+  claim if brightness < 0.316 { result <= 152 }
+  claim if brightness > 0.314 { result >= 152 }
 
   u8(byte_thresholds.partition_point(threshold => threshold <= brightness))
 }
