@@ -111,6 +111,8 @@ pub proof fn more_is_never_darker(strength: Share, less: Boost, more: Boost) {
   spec weaker = min(strength * F32(less), most_earthshine)
   spec stronger = min(strength * F32(more), most_earthshine)
   product_keeps_order(strength, F32(less), F32(more))
+
+  // Red, green and blue each keep that order, and then so do their bytes.
   product_keeps_order(earthlit_ground.r, weaker, stronger)
   product_keeps_order(earthlit_ground.g, weaker, stronger)
   product_keeps_order(earthlit_ground.b, weaker, stronger)

@@ -35,6 +35,14 @@ test "earthshine fades as the moon fills" {
   expect night(Phase.from_elongation(180), 1.0) == at_new * 0.25
 }
 
+test "a boost of 1 gives exactly the color that pictures had before there was one" {
+  for hundredths in 0..36_000 {
+    moon = Phase.from_elongation(F64(hundredths) / 100)
+    strength = mix(0.25, 1, F32(1 - moon.lit_fraction()))
+    expect night(moon, 1.0) == black.mix(rgb(0.021, 0.026, 0.04), strength)
+  }
+}
+
 test "a boost multiplies the light, and not the bytes" {
   expect night_bytes(90) == [30, 34, 44]
   expect night_bytes(90, 2.5) == [51, 57, 71]
