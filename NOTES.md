@@ -54,6 +54,8 @@
   rounded to nine decimal places.
 - Nights are printed and drawn in the order given, repeats included.
 - A PPM's edges aren't smoothed, so that each pixel is plainly lit or unlit.
+- An SVG's dark part is a whole circle under the lit part. So in a viewer that smooths edges,
+  `--earthshine` also lightens the pixels that the lit limb only partly covers.
 - Earthshine is strongest at new moon, and fades to a quarter of that at full. `--earthshine`
   multiplies that light, up to a ceiling that keeps its tint. Moons at the ceiling have the same dark
   part, so the fading only shows below it.
