@@ -1,11 +1,7 @@
 # Notes
 
 ## Open questions about the spec
-- Should `--earthshine` be allowed to outshine the lit part? Its ticket asks for up to 20 times the
-  light, but the spec says that earthshine is never brighter than the darkest lit pixel. At 20, a thin
-  crescent's dark part would be about 173, 191, 231, beside a lit limb of 160, 157, 152. The spec's
-  rule is kept, so the dark part stops at 113, 125, 152. A TIMES of up to 7.875 is always given in
-  full, and so is 20 from an elongation of 129 to 231.
+None.
 
 ## Rules that must always hold
 1. The share of the disk's pixels that are lit is (1 − cos phase angle)/2, to within one row of pixels.
@@ -52,6 +48,7 @@
   cell.
 - An angle outside 0° to 360° means the same direction, so an elongation of -90 is 270. It's then
   rounded to nine decimal places.
+- If an option is repeated, the last one counts.
 - Nights are printed and drawn in the order given, repeats included.
 - A PPM's edges aren't smoothed, so that each pixel is plainly lit or unlit.
 - An SVG's dark part is a whole circle under the lit part. So in a viewer that smooths edges,
