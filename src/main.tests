@@ -245,12 +245,45 @@ test "each night has a line, in the order given" with scenarios {
         """,
     )
 
-    // New moon was at 20:24 UTC. --at is only for the date that has no time.
+    // New moon was at 20:24 UTC.
     expect_line(
-      "night 2027-01-07T15:30 2027-01-07 --at 15:30-05:00",
+      "night 2027-01-07T15:30Z 2027-01-07 --at 15:30-05:00",
       """
         2027-01-07 15:30Z: Waning Crescent, 0.1% lit, 29.6 days old
         2027-01-07 15:30-05:00: New Moon, 0.1% lit, 0.0 days old
+        """,
+    )
+  })
+}
+
+test "a date's own time takes the offset in --at, unless it has one too" with scenarios {
+  with_tool(() => {
+    expect_line(
+      "night 2027-01-07T18:00 2027-01-07 --at 21:00-05:00",
+      """
+        2027-01-07 18:00-05:00: New Moon, 0.1% lit, 0.1 days old
+        2027-01-07 21:00-05:00: New Moon, 0.1% lit, 0.2 days old
+        """,
+    )
+
+    dates = "2027-03-19T04:30 2027-03-19T04:30Z 2027-03-19T04:30-08:00 2027-03-19"
+    expect_line(
+      "night {dates} --at 20:00+05:30 --out notes.svg",
+      """
+        2027-03-19 04:30+05:30: Waxing Gibbous, 84.5% lit, 10.5 days old
+        2027-03-19 04:30Z: Waxing Gibbous, 86.4% lit, 10.7 days old
+        2027-03-19 04:30-08:00: Waxing Gibbous, 88.9% lit, 11.1 days old
+        2027-03-19 20:00+05:30: Waxing Gibbous, 89.5% lit, 11.2 days old
+        """,
+    )
+
+    expect read_file("notes.svg") is some(image) and image.contains(">2027-03-19 04:30+05:30<")
+
+    expect_line(
+      "night 2027-01-07T18:00 2027-01-09 --at 22:00",
+      """
+        2027-01-07 18:00Z: Waning Crescent, 0.1% lit, 29.7 days old
+        2027-01-09 22:00Z: Waxing Crescent, 3.8% lit, 2.0 days old
         """,
     )
   })
