@@ -68,6 +68,8 @@ fn typed_angle(degrees: F64) -> Degrees {
 // The clock of --zone, or else one at `offset`. The zones are built into the program, so they're
 // the same on every machine.
 fn DefaultTime.clock(self, offset: time.Offset) -> LocalClock {
+  claim if succeeds and @zone is none { result == :fixed(@at.offset_minutes else 0) }
+
   name = @zone else return :fixed(offset)
   :zoned(tzdata.load(name) else fail cli.invalid("moon", "unknown zone {name}"))
 }

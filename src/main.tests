@@ -289,6 +289,48 @@ test "a date's own time takes the offset in --at, unless it has one too" with sc
   })
 }
 
+// These zones keep one offset in every year.
+const steady_zones: List<(Text, time.Offset)> = [("Etc/GMT+5", -300), ("Etc/GMT-14", 840)]
+
+test "a time has its own offset, or else --zone's, or else --at's, or else is in UTC" (
+  night: Night,
+  at: ClockTime,
+) with scenarios {
+  zone = each<(Text, time.Offset)?>(none, steady_zones[0], steady_zones[1])
+  (options, clubs_offset) = if zone is some((name, offset)) {
+    ("--at {at.time_of_day} --zone {name}", offset)
+  } else {
+    ("--at {at}", at.offset_minutes else 0)
+  }
+
+  meant = ClockTime {
+    time_of_day: (night.at else at).time_of_day,
+    offset_minutes: night.at?.offset_minutes else clubs_offset,
+  }
+
+  with_tool(() => {
+    result = run_command("night {night} {options}")
+    expect result.stdout.starts_with("{night.date} {meant}: ")
+    expect result == run_command("night {night.date}T{meant}")
+  })
+}
+
+test "writing out the offset that a line shows gives the same line and picture" (
+  night: Night,
+  at: ClockTime,
+) with scenarios {
+  options = each("--at {at}", "--at {at.time_of_day} --zone America/New_York")
+  with_tool(() => {
+    typed = "night {night} {options} --size 10"
+    line = run_command(typed).stdout
+    written_out = "night {line.cut_text(": ").0.replace(" ", "T")} {options} --size 10"
+    expect run_command(written_out) == CommandResult { stdout: line }
+    for name in ["moon.ppm", "moon.svg"] {
+      expect picture(written_out, name) == picture(typed, name)
+    }
+  })
+}
+
 test "a month is the list of its nights" with scenarios {
   (month, days) = each(("2027-02", 28), ("2028-02", 29), ("0000-01", 31), ("9999-12", 31))
   dates = List.filled_by(days, index => "{month}-{(index + 1).zero_pad(2)}").join(" ")
