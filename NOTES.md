@@ -22,6 +22,8 @@ None.
 10. `--earthshine` changes only the dark part of each disk, and not the lit part, the sky or the
     lettering.
 11. A larger `--earthshine` never makes any pixel darker.
+12. Writing out the offset that a line shows, on the date that gave it, gives the same line and the same
+    picture.
 
 ## Other rules
 - The phase angle is 0° at new moon and 180° at full. A given elongation is taken as this angle. For a

@@ -35,8 +35,10 @@ type Command =
 type Nights = List<Night> where it.size > 0, "needs at least one date"
 
 data DefaultTime {
-  at: ClockTime = nights.evening,  // the time for a date that has none, as 21:00 or 21:00-05:00
-  zone: Text?,  // the zone for times with no offset, such as America/New_York (by default UTC)
+  // the time for a date that has none, and an offset for a time that has none, as 21:00-05:00
+  at: ClockTime = nights.evening,
+  // the zone for times with no offset, such as America/New_York (by default --at's offset, or UTC)
+  zone: Text?,
 } where zone is none or at.offset_minutes is none, "--zone can't go with an offset or Z in --at"
 
 data Week {
@@ -65,12 +67,12 @@ fn typed_angle(degrees: F64) -> Degrees {
   if reduced == degrees { reduced } else { within_turn(reduced.round_to(9)) }
 }
 
-// The clock of --zone, or else one at `offset`. The zones are built into the program, so they're
+// The clock for times with no offset of their own. The zones are built into the program, so they're
 // the same on every machine.
-fn DefaultTime.clock(self, offset: time.Offset) -> LocalClock {
+fn DefaultTime.clock(self) -> LocalClock {
   claim if succeeds and @zone is none { result == :fixed(@at.offset_minutes else 0) }
 
-  name = @zone else return :fixed(offset)
+  name = @zone else return :fixed(@at.offset_minutes else 0)
   :zoned(tzdata.load(name) else fail cli.invalid("moon", "unknown zone {name}"))
 }
 
@@ -87,13 +89,13 @@ fn Options.strip_of(self, take moons: List<Moon>) -> Strip {
 fn Options.report(self) -> Report {
   match @command {
     :night(dates, options) => {
-      clock = options.clock(0)
+      clock = options.clock()
       moons = dates.map(night => Moon.at(clock.resolve(night.date, night.at else options.at)))
       :strip(@strip_of(moons))
     }
-    :month(month, options) => :strip(@strip_of(moons_of(month, options.at, options.clock(0))))
+    :month(month, options) => :strip(@strip_of(moons_of(month, options.at, options.clock())))
     :calendar(month, options, week) => {
-      clock = options.clock(options.at.offset_minutes else 0)
+      clock = options.clock()
       :page(Page {
         month,
         week_start: week.week_start,

@@ -7,6 +7,7 @@ echo 'elongation 90: First Quarter, 50.0% lit, 7.3 days old' | diff - lines
 
 "$PROGRAM" --help | grep -q usage
 "$PROGRAM" --help | grep -q -e '--earthshine TIMES'
+"$PROGRAM" night --help | grep -q "by default --at's offset, or UTC"
 
 # A poster: 4,800 pixels square, after a header of 17 bytes.
 "$PROGRAM" elongation 130 --limb 300 --size 4000 --out poster.ppm > /dev/null
