@@ -514,10 +514,23 @@ test "a calendar's page has the moons that month draws with the same options" wi
   })
 }
 
-test "a page says what its moons are drawn for" with scenarios {
+test "a page says what its moons are drawn for, and which way is up" with scenarios {
   with_tool(() => {
     image = picture("calendar 2027-09 --at 20:00+05:30", "page.svg").utf8_lossy()
-    expect image.contains(">Moons drawn for 20:00, UTC+05:30</text>")
+    expect image.contains(">Moons drawn for 20:00, UTC+05:30, with north up</text>")
+
+    expect_line(
+      "calendar 2027-01 --zone Australia/Sydney --out sydney.svg",
+      """
+        2027-01-08 07:25+11:00: New Moon
+        2027-01-16 07:34+11:00: First Quarter
+        2027-01-22 23:17+11:00: Full Moon
+        2027-01-29 21:56+11:00: Last Quarter
+        """,
+    )
+
+    sydney = read_file("sydney.svg") else panic("no picture was saved")
+    expect sydney.contains(">Moons drawn for 21:00, Australia/Sydney, with north up</text>")
   })
 }
 

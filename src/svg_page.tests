@@ -116,7 +116,7 @@ test "the heading has the month, the moons' time and the zone or offset, and the
   )
   image = document(sample_page(month_of("2027-03"), week_start, 120, clock: clock))
   expect parts_of(image)[0].words().join(" ")
-    == "March 2027 Moons drawn for 21:00, {name} {weekdays}"
+    == "March 2027 Moons drawn for 21:00, {name}, with north up {weekdays}"
 }
 
 test "each day is there once, under its weekday, with its percentage and just its own event" (
