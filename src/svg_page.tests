@@ -119,6 +119,28 @@ test "the heading has the month, the moons' time and the zone or offset, and the
     == "March 2027 Moons drawn for 21:00, {name}, with north up {weekdays}"
 }
 
+fn expect_north_up(clock: LocalClock, drawn_for: time.TimeOfDay) {
+  page = Page { ..sample_page(month_of("2027-01"), :monday, 120), clock, drawn_for }
+  heading = parts_of(document(page))[0]
+  note = heading.lettering[1]
+  expect note.words.ends_with(", {clock}, with north up")
+  expect heading.panels[0].holds(note.area)
+}
+
+test "at any time and offset, the heading says that north is up" (
+  offset: time.Offset,
+  drawn_for: time.TimeOfDay,
+) {
+  expect_north_up(:fixed(offset), drawn_for)
+}
+
+test "it does in every zone too, and fits the page beside the longest time" {
+  set_time_limit(120s)
+  for name in tzdata.names() {
+    expect_north_up(clock_of(name), time.TimeOfDay { hour: 20, minute: 0, second: 0, ms: 555 })
+  }
+}
+
 test "each day is there once, under its weekday, with its percentage and just its own event" (
   month: YearMonth,
   week_start: WeekStart,
