@@ -48,7 +48,8 @@ fn top_of(row: Int) -> Int { heading_height + row * (card_height + gutter) }
 
 fn heading(page: Page, pen: Pen) -> Html {
   title = "{time.month_names[page.month.month - 1]} {page.month.year.zero_pad(4)}"
-  note = "Moons drawn for {ClockTime { time_of_day: page.drawn_for }}, {page.clock}"
+  drawn_for = ClockTime { time_of_day: page.drawn_for }
+  note = "Moons drawn for {drawn_for}, {page.clock}, with north up"
   var lines: List<Html> = [
     pen.text(title, page_width / 2, 66, Font { size: 46, color: bright }),
     pen.text(note, page_width / 2, 98, Font { size: 15, color: dim }),
