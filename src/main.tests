@@ -354,6 +354,36 @@ test "a date that doesn't exist is refused" with scenarios {
   })
 }
 
+fn expect_bad_date(arguments: Str, quoted: Str) {
+  forms = "2027-01-15, 2027-01-15T21:00 or 2027-01-15T21:00-05:00"
+  expect run_command(arguments) == CommandResult {
+    exit_code: 2,
+    stderr: "moon: \"{quoted}\" must be a date, such as {forms} (see --help)\n",
+  }
+
+  expect saved_names().is_empty()
+}
+
+test "the refusal of a list quotes its first bad date" with scenarios {
+  with_tool(() => {
+    expect_bad_date("night 2027-01-01 2027-02-30 2027-03-01 --out nights.svg", "2027-02-30")
+    expect_bad_date(
+      "night 2027-01-01T20:00 2027-02-03T20:00+25:00 2027-13-01",
+      "2027-02-03T20:00+25:00",
+    )
+
+    expect_bad_date(
+      "--size 9 night --at=20:00 2027-01-01 -o a.ppm '2027-01-02 24:00'",
+      "2027-01-02 24:00",
+    )
+    expect_bad_date("night 2027-01-01T20:00 -05:00", "-05:00")
+    expect_bad_date("night 2027-01-01 ''", "")
+
+    // A character that a terminal would act on is written as its code.
+    expect_bad_date("night '2027-01-01\r'", `2027-01-01\x0d`)
+  })
+}
+
 test "with --zone, a time with no offset is on that zone's clocks" with scenarios {
   dates = "2027-03-13 2027-03-14 2027-03-14T02:30 2027-11-07T01:30 2027-07-04T21:00Z 1880-01-10"
   with_tool(() => {
