@@ -1,5 +1,6 @@
 // These tests run the real main on a simulated machine.
 import codec
+import shlex
 import time
 import unix
 import server/scenarios { CommandResult, read_file, read_file_bytes, run_command }
@@ -382,6 +383,25 @@ test "the refusal of a list quotes its first bad date" with scenarios {
     // A character that a terminal would act on is written as its code.
     expect_bad_date("night '2027-01-01\r'", `2027-01-01\x0d`)
   })
+}
+
+// The case above has a character that can't be printed as it is.
+fn printable(text: Str) -> Text {
+  text.char_list().filter(char => not char.is_unsafe_to_print()).map(char => "{char}").join("")
+}
+
+test "wherever a slip is in a date, and that date in its list, it's quoted whole" (
+  good: List<Night>,
+  intended: Night,
+  place: Size,
+  slip: Text,
+) with scenarios {
+  var bad = "{intended}"
+  bad.insert(place % (bad.size + 1), printable(slip))
+  if Night.read(bad) is not none { return }
+
+  dates = good.map(night => "{night}") + [bad, "2027-13-01"]
+  with_tool(() => expect_bad_date("night --out nights.svg -- {shlex.join(dates)}", bad))
 }
 
 test "with --zone, a time with no offset is on that zone's clocks" with scenarios {
