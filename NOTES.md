@@ -51,6 +51,8 @@ None.
 - An angle outside 0° to 360° means the same direction, so an elongation of -90 is 270. It's then
   rounded to nine decimal places.
 - If an option is repeated, the last one counts.
+- A list with a bad date is refused, and the message quotes the first one as it was typed. A control
+  character in it is shown by its code, such as `\x0d`.
 - Nights are printed and drawn in the order given, repeats included.
 - A PPM's edges aren't smoothed, so that each pixel is plainly lit or unlit.
 - An SVG's dark part is a whole circle under the lit part. So in a viewer that smooths edges,

@@ -2,6 +2,7 @@
 import cli
 import io
 import sockets
+import system { unquoted_line }
 import tasks
 import time
 import tzdata
@@ -59,6 +60,16 @@ Options is cli.Cli {
 DefaultTime is cli.Cli { at as "--at TIME", zone as "--zone NAME" }
 Week is cli.Cli { week_start as "--week-start" }
 Limb is cli.Cli { limb as "--limb DEGREES" }
+
+// Rewords a refusal where cli's own message would leave a member guessing.
+fn reworded(take refusal: cli.Error) -> cli.Error {
+  name = refusal.name.unquoted()
+  if name == "DATES" and refusal.reason is :invalid and refusal.position is some(position) {
+    return cli.invalid("moon", unquoted_line("\"{Env.args()[position]}\" {Night.misfit}"))
+  }
+
+  refusal
+}
 
 // A float holds 360.1 less closely than it holds 0.1, so what's left after taking off whole turns
 // is rounded, to give the decimal that was meant.
@@ -168,7 +179,7 @@ fn save_until_signal(report: Report, format: Format, path: Path) -> u8 {
 }
 
 fn main() -> u8 {
-  options = cli.read<Options>("moon") catch e { return cli.report(e) }
+  options = cli.read<Options>("moon") catch e { return cli.report(reworded(e)) }
   report = options.report() catch e { return cli.report(e) }
 
   if options.out is some(file) {

@@ -349,6 +349,7 @@ test "a month is the list of its nights" with scenarios {
 test "a date that doesn't exist is refused" with scenarios {
   with_tool(() => {
     expect_refusal("night", "needs at least one date")
+    expect_refusal("DATES", "unknown command")
     expect_refusal("night 2027-01-15 2027-02-30", "must be a date")
     expect_refusal("month 2027-13", "must be a year and month")
     expect_refusal("month 2027-01 --at 9pm", "must be a time")
