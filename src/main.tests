@@ -203,16 +203,28 @@ test "in an SVG, it changes every disk's dark circle and nothing else" with scen
   })
 }
 
+// The message names the option and its range, and has no other number.
+fn expect_bad_earthshine(arguments: Str) {
+  result = run_command(arguments)
+  expect result.exit_code == 2
+  expect result.stdout == ""
+  expect result.stderr.contains("--earthshine") and result.stderr.contains("from 1 to 20")
+  expect not result.stderr.replace("from 1 to 20", "").bytes.any(byte => byte.is_digit())
+  expect saved_names().is_empty()
+}
+
 test "--earthshine is from 1 to 20, and can't go with --no-earthshine" with scenarios {
   command = each_command()
   with_tool(() => {
-    expect_refusal("elongation 90 --earthshine 0.9 --out dim.svg", "--earthshine")
-    expect_refusal("elongation 150 --earthshine 20.1", "--earthshine")
-    expect_refusal("month 2027-03 --earthshine bright", "--earthshine")
+    expect_bad_earthshine("elongation 90 --earthshine 4x --out quarter.svg")
+    expect_bad_earthshine("elongation 90 --earthshine 0.9 --out dim.svg")
+    expect_bad_earthshine("elongation 150 --earthshine 20.1")
+    expect_bad_earthshine("elongation 150 --earthshine -inf")
+    expect_bad_earthshine("month 2027-03 --earthshine bright")
     expect_refusal("month 2027-03 --earthshine 1 --no-earthshine --out march.ppm", "--earthshine")
 
     for times in ["0", "-4", "0.99999999", "20.0000001", "nan", "inf", "1e999", "2,5", "4x", ""] {
-      expect_refusal("{command} --out moon.ppm --earthshine {times}".trim(), "--earthshine")
+      expect_bad_earthshine("{command} --out moon.ppm --earthshine {times}".trim())
     }
 
     expect_refusal("--no-earthshine {command} --earthshine 4 --out moon.svg", "--earthshine")
