@@ -232,6 +232,23 @@ test "--earthshine is from 1 to 20, and can't go with --no-earthshine" with scen
   })
 }
 
+test "any value of --earthshine is taken if it's from 1 to 20, or else refused with that range" (
+  number: F64,
+  text: Text,
+) with scenarios {
+  times =
+    each("{number}", "{number % 25}", printable(text), "{number}{printable(text)}", "-x{number}")
+  arguments =
+    "elongation 90 --size 2 --out moon.svg --earthshine{each(" ", "=")}{shlex.quote(times)}"
+  with_tool(() => {
+    if times.to_float() is some(value) and 1 <= value <= 20 {
+      expect_line(arguments, "elongation 90: First Quarter, 50.0% lit, 7.3 days old")
+    } else {
+      expect_bad_earthshine(arguments)
+    }
+  })
+}
+
 test "a picture that can't be made is reported" with scenarios {
   with_tool(() => {
     expect_refusal("elongation 90 --size 0", "has to be from 1 to 65535")
@@ -398,7 +415,7 @@ test "the refusal of a list quotes its first bad date" with scenarios {
   })
 }
 
-// The case above has a character that can't be printed as it is.
+// Leaves out the characters that a message would show by their codes.
 fn printable(text: Str) -> Text {
   text.char_list().filter(char => not char.is_unsafe_to_print()).map(char => "{char}").join("")
 }
