@@ -53,6 +53,7 @@ None.
 - If an option is repeated, the last one counts.
 - A list with a bad date is refused, and the message quotes the first one as it was typed. A control
   character in it is shown by its code, such as `\x0d`.
+- Any refusal of an `--earthshine` value names the option, says "from 1 to 20" and suggests no other.
 - Nights are printed and drawn in the order given, repeats included.
 - A PPM's edges aren't smoothed, so that each pixel is plainly lit or unlit.
 - An SVG's dark part is a whole circle under the lit part. So in a viewer that smooths edges,

@@ -68,6 +68,11 @@ fn reworded(take refusal: cli.Error) -> cli.Error {
     return cli.invalid("moon", unquoted_line("\"{Env.args()[position]}\" {Night.misfit}"))
   }
 
+  if name == "--earthshine"
+      and refusal.reason is :bad_float | :missing_value | :value_starts_with_dash {
+    return cli.invalid("moon", "--earthshine needs a number from 1 to 20")
+  }
+
   refusal
 }
 
