@@ -773,3 +773,46 @@ test "a save that fails leaves the earlier picture, and no other file" with scen
     expect read_file_bytes(name) == earlier
   })
 }
+
+type Tenths = Int where 0 <= it <= 30
+
+// A save that begins some time after the one before it, and may be killed some time after that.
+type PlannedSave { pause: Tenths, killed_after: Tenths? }
+type Plan = List<PlannedSave> where it.size <= 4
+
+// Other people's files, some of them named like unfinished ones.
+const bystanders = ["other.ppm", ".moon.ppm", "moon.svg~", ".other.ppm.0123456789abcdef.saving~"]
+
+// Each sync takes a second here, so the saves overlap, and are killed at each stage.
+test "however saves overlap and are killed, the rest succeed, and the next leaves just its picture" (
+  plan: Plan,
+) with scenarios {
+  name = each("moon.ppm", "moon.svg")
+  commands = List.filled_by(plan.size + 1, index => "elongation 90 --size {index + 2}")
+  with_tool(() => {
+    whole_pictures = commands.map(command => picture(command, name))
+    for other in bystanders { scenarios.write_file(other, other) }
+    scenarios.set_disk_fault(:slow(1s))
+
+    var survivors = List<scenarios.HostProcess>()
+    for index, planned in plan {
+      scenarios.wait(100ms * planned.pause)
+      tool = scenarios.start_command("{commands[index]} --out {name}")
+      if planned.killed_after is some(tenths) {
+        scenarios.wait(100ms * tenths)
+        tool.signal(:kill)
+      } else {
+        survivors.push(tool)
+      }
+
+      expect whole_pictures.any(whole => read_file_bytes(name) == whole)
+    }
+
+    for tool in survivors { expect tool.wait_for_exit(20s) == 0 }
+    expect whole_pictures.any(whole => read_file_bytes(name) == whole)
+
+    expect picture(commands[0], name) == whole_pictures[0]
+    expect Set.of(saved_names()) == Set.of(bystanders.map(other => "{other}") + ["{name}"])
+    for other in bystanders { expect read_file(other) == other }
+  })
+}
