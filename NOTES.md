@@ -24,6 +24,8 @@ None.
 11. A larger `--earthshine` never makes any pixel darker.
 12. Writing out the offset that a line shows, on the date that gave it, gives the same line and the same
     picture.
+13. A save never removes or changes any file but its picture and that picture's unfinished ones, and the
+    program has no access to the rest of the folder.
 
 ## Other rules
 - The phase angle is 0° at new moon and 180° at full. A given elongation is taken as this angle. For a
@@ -66,4 +68,5 @@ None.
 - The picture replaces any file of its name. If it can't be saved, no lines are printed.
 - A save that fails, or is stopped by Ctrl-C, SIGTERM or SIGHUP, leaves no unfinished file. A hidden
   one can be left by a forced kill, a second Ctrl-C, or a disk that's still busy 5 seconds after the
-  signal. The next save of that name removes it.
+  signal. The next save of that name removes it, apart from the cases in README.md.
+- Saves that are waiting for the same name go in no set order, and the last to finish is the one kept.

@@ -1,4 +1,4 @@
-// The command line. This is the only module that reaches the outside world.
+// The command line. Only this module and saving.stet reach the outside world.
 import cli
 import io
 import sockets
@@ -14,6 +14,7 @@ import ./light { Boost }
 import ./nights { ClockTime, Night }
 import ./phase { Degrees, Phase, within_turn }
 import ./ppm
+import ./saving
 import ./strip { Moon, Strip, moons_of }
 import ./svg
 import ./svg_page
@@ -159,8 +160,8 @@ fn format_of(file_name: Str) -> Format? {
 
 fn save(report: Report, format: Format, path: Path) {
   match format {
-    :svg => io.save(path, report.svg())
-    :ppm => io.save_with(path, add => report.write_ppm(pixels => {
+    :svg => saving.save(path, report.svg())
+    :ppm => saving.save_with(path, add => report.write_ppm(pixels => {
       if not tasks.yield_now() { fail io.error(path, :canceled) }
       add(pixels)
     }))

@@ -816,3 +816,42 @@ test "however saves overlap and are killed, the rest succeed, and the next leave
     for other in bystanders { expect read_file(other) == other }
   })
 }
+
+test "a save says when it has waited long for its turn, and can be stopped meanwhile"
+    with scenarios {
+  with_tool(() => {
+    expected = picture("elongation 90 --size 2", "moon.ppm")
+    scenarios.set_disk_fault(:slow(10s))
+    running = scenarios.start_command("elongation 90 --size 2 --out moon.ppm")
+    scenarios.wait(1s)
+    waiting = scenarios.start_command("elongation 180 --size 2 --out moon.ppm")
+    scenarios.wait(4s)
+    expect waiting.stderr() == ""
+    scenarios.wait(2s)
+    waiting.signal(:int)
+
+    expect waiting.wait_for_exit(1s) == 130
+    expect waiting.stdout() == ""
+    expect waiting.stderr() == "moon: waiting for another save of moon.ppm\n"
+    expect running.wait_for_exit(20s) == 0
+    expect saved_names() == ["moon.ppm"]
+    expect read_file_bytes("moon.ppm") == expected
+  })
+}
+
+test "a save is all or nothing, through a kill, a power cut or a failing disk" with scenarios {
+  name = each("moon.ppm", "moon.svg")
+  with_tool(() => {
+    _ = picture("elongation 90 --size 2", name)
+    scenarios.check_all_or_nothing("elongation 180 --size 3 --out {name}")
+  })
+}
+
+test "two saves at once end as if one had come after the other" with scenarios {
+  with_tool(() => {
+    scenarios.check_concurrent(
+      "elongation 90 --size 2 --out moon.ppm",
+      "elongation 180 --size 3 --out moon.ppm",
+    )
+  })
+}
