@@ -1,8 +1,5 @@
 # Notes
 
-## Open questions about the spec
-None.
-
 ## Rules that must always hold
 1. The share of the disk's pixels that are lit is (1 − cos phase angle)/2, to within one row of pixels.
 2. The terminator is a half-ellipse whose half-width is the radius times |cos phase angle|, and the
@@ -17,21 +14,17 @@ None.
    cycle. From 1950 to 2080, each is within five minutes of an almanac's time.
 7. Each day of the month is on a calendar's page once, under its weekday, with `month`'s moon for that
    night and just the events of that local date.
-8. Giving `night` any printed date, time and offset yields the phase name that was printed beside them.
-9. `--earthshine 1` gives the same file as leaving the option out, byte for byte.
-10. `--earthshine` changes only the dark part of each disk, and not the lit part, the sky or the
-    lettering.
-11. A larger `--earthshine` never makes any pixel darker.
-12. Writing out the offset that a line shows, on the date that gave it, gives the same line and the same
-    picture.
-13. A save never removes or changes any file but its picture and that picture's unfinished ones, and the
+8. A printed time can be fed back in. Giving `night` any printed date, time and offset yields the phase
+   name that was printed beside them, and if it came from a night's line, the same line and picture.
+9. `--earthshine` changes only the dark part of each disk, and not the lit part, the sky or the
+   lettering. At 1 the file is byte for byte the same as with no option, and a larger number never
+   makes any pixel darker.
+10. A save never removes or changes any file but its picture and that picture's unfinished ones, and the
     program has no access to the rest of the folder.
 
 ## Other rules
 - The phase angle is 0° at new moon and 180° at full. A given elongation is taken as this angle. For a
   date it comes from the Sun–Moon–Earth triangle, so that the fraction agrees with an almanac's.
-- Age 29 is Waning Crescent, right up to the moment of new moon. A night's name goes by its whole age,
-  even on an event's day.
 - A date's age is the real time since the last new moon. An elongation's age is that of a moon moving
   at its mean speed. Both are rounded down to a tenth of a day, so the age shown always fits the name.
 - The quarters and the full moon each have three days, because the age at which they happen varies.
@@ -43,7 +36,7 @@ None.
 - A time that a zone's clocks skip or repeat takes the offset from before the change. So a date that
   was skipped altogether still has its night, and its cell on a page.
 - An old offset with seconds is cut to whole minutes, toward zero, before it's used, even to decide
-  which times a change skips or repeats. The moment of the change stays as it was.
+  which times a change skips or repeats. The moment of the change isn't rounded.
 - An event is the moment when the moon is 0°, 90°, 180° or 270° ahead of the sun in ecliptic longitude.
   It's given as the first whole minute at or after that, and belongs to that minute's local date.
 - On a page, only a day with an event has a phase name. The event's time has no offset there, unless
