@@ -96,6 +96,19 @@ test "the options reach the picture" with scenarios {
   })
 }
 
+test "an elongation and a limb outside one turn are drawn, under a name in capitals"
+    with scenarios {
+  with_tool(() => {
+    expect_line(
+      "elongation -300.1 --limb 400 --size 10 --out A.PPM",
+      "elongation 59.9: Waxing Crescent, 24.9% lit, 4.9 days old",
+    )
+
+    expect read_file_bytes("A.PPM") is some(file) and file.starts_with("P6\n12 12\n255\n")
+    expect read_file_bytes("A.PPM") == picture("elongation 59.9 --limb 40 --size 10", "plain.ppm")
+  })
+}
+
 test "--no-earthshine leaves every dark part of a strip black" with scenarios {
   with_tool(() => {
     for arguments in ["month 2027-01", "night 2027-01-03 2027-01-11"] {
@@ -256,11 +269,19 @@ test "a picture that can't be made is reported" with scenarios {
     expect_refusal("elongation 90 --limb nan", "has to be a number")
     expect_refusal("elongation 90 -o moon.png", "--out has to end in .svg or .ppm")
     expect_refusal("elongation 90 -o svg", "--out has to end in .svg or .ppm")
+    expect_refusal("elongation 90 --out moon.png", ".svg or .ppm")
     expect read_file_bytes("moon.png") is none
     expect run_command("elongation 90 -o missing/moon.ppm") == CommandResult {
       exit_code: 1,
       stderr: "moon: \"missing/moon.ppm\": no such file or folder\n",
     }
+
+    expect run_command("month 2027-01 --out missing/january.ppm") == CommandResult {
+      exit_code: 1,
+      stderr: "moon: \"missing/january.ppm\": no such file or folder\n",
+    }
+
+    expect saved_names().is_empty()
   })
 }
 
@@ -282,6 +303,28 @@ test "each night has a line, in the order given" with scenarios {
         2027-01-07 15:30Z: Waning Crescent, 0.1% lit, 29.6 days old
         2027-01-07 15:30-05:00: New Moon, 0.1% lit, 0.0 days old
         """,
+    )
+  })
+}
+
+// Columbus saw an eclipse of the moon on 1504-02-29, by the Julian calendar.
+test "a date before 1582 is Gregorian too" with scenarios {
+  with_tool(() => {
+    expect_line(
+      "night 1504-02-29 1504-03-10",
+      """
+        1504-02-29 21:00Z: Waxing Crescent, 17.2% lit, 3.8 days old
+        1504-03-10 21:00Z: Full Moon, 100.0% lit, 13.8 days old
+        """,
+    )
+  })
+}
+
+test "if an option is repeated, the last one counts" with scenarios {
+  with_tool(() => {
+    expect_line(
+      "night 2027-01-22 --at 06:00 --at 22:00+01:00",
+      "2027-01-22 22:00+01:00: Full Moon, 99.8% lit, 15.0 days old",
     )
   })
 }
@@ -451,6 +494,33 @@ test "with --zone, a time with no offset is on that zone's clocks" with scenario
   })
 }
 
+test "a time keeps its seconds, and a date that its zone skipped has its night" with scenarios {
+  with_tool(() => {
+    expect_line(
+      "night '2027-01-22 21:00:30' 2011-12-30 2027-01-22 --zone Pacific/Apia",
+      """
+        2027-01-22 21:00:30+13:00: Full Moon, 99.9% lit, 14.4 days old
+        2011-12-30 21:00-10:00: First Quarter, 40.9% lit, 6.5 days old
+        2027-01-22 21:00+13:00: Full Moon, 99.9% lit, 14.4 days old
+        """,
+    )
+  })
+}
+
+test "the zone EST has no summer time" with scenarios {
+  with_tool(() => {
+    expect_line(
+      "calendar 2027-07 --zone EST",
+      """
+        2027-07-03 22:02-05:00: New Moon
+        2027-07-10 13:39-05:00: First Quarter
+        2027-07-18 10:45-05:00: Full Moon
+        2027-07-26 11:55-05:00: Last Quarter
+        """,
+    )
+  })
+}
+
 test "a month's lines and captions follow the clocks when they change" with scenarios {
   with_tool(() => {
     expect_line(
@@ -553,6 +623,25 @@ test "a calendar prints the month's events in local time" with scenarios {
 
     expect read_file("march.svg") is some(image) and image.contains(">06:43</text>")
     expect read_file_bytes("february.ppm") is some(file) and file.starts_with("P6\n168 120\n")
+  })
+}
+
+// Auckland's clocks go back from 03:00 to 02:00 on April 6.
+test "a page gives an event's offset if the clocks show its time for the second time"
+    with scenarios {
+  with_tool(() => {
+    expect_line(
+      "calendar 2042-04 --zone Pacific/Auckland --out auckland.svg",
+      """
+        2042-04-06 02:16+12:00: Full Moon
+        2042-04-13 23:09+12:00: Last Quarter
+        2042-04-20 14:19+12:00: New Moon
+        2042-04-27 14:19+12:00: First Quarter
+        """,
+    )
+
+    image = read_file("auckland.svg") else panic("no picture was saved")
+    expect image.contains(">02:16+12:00</text>") and image.contains(">23:09</text>")
   })
 }
 

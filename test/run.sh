@@ -36,3 +36,9 @@ test "$(wc -c < page.ppm)" -eq $((16 + 1008 * 720 * 3))
 
 "$PROGRAM" calendar 9999-12 --zone Pacific/Kiritimati --size 65535 --out largest.svg > /dev/null
 test "$(grep -c '<circle r="32767.5"' largest.svg)" -eq 31
+
+# A device takes an SVG, which is written whole, but not a PPM, which is written in pieces.
+ln -s /dev/null null.svg
+ln -s /dev/null null.ppm
+"$PROGRAM" elongation 90 --out null.svg > /dev/null
+"$PROGRAM" elongation 90 --out null.ppm 2>&1 | grep -q "it's a pipe or a device"
