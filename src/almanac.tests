@@ -1,7 +1,5 @@
-import time
+import /test/fixtures { moment_of }
 import ./sky_model { Sky, equatorial, gap, rough_sky }
-
-fn moment_of(text: Str) -> Moment { time.parse(text) else panic("the time is valid") }
 
 test "the moon on 1992-04-12, from Meeus's example 48.a" {
   moon = phase_at(moment_of("1992-04-11T23:59:01Z"))
@@ -102,7 +100,7 @@ test "from 1900 to 2100, the bright limb and the fraction agree with a second al
 }
 
 // Finds when the moon's lead reaches `lead`, within a few days of `near`.
-fn moment_of_lead(lead: F64, near: Moment) -> Moment {
+fn nearest_moment_with_lead(lead: F64, near: Moment) -> Moment {
   var moment = near
   for _ in 0..8 {
     overshoot = within_turn(lead_over_sun(orbits.dynamical_days(moment)) - lead + 180) - 180
@@ -114,18 +112,18 @@ fn moment_of_lead(lead: F64, near: Moment) -> Moment {
 }
 
 fn expect_named_moments(start: Moment, lunations: Int) {
-  var moment = moment_of_lead(0, start)
+  var moment = nearest_moment_with_lead(0, start)
   for _ in 0..lunations {
     for (lead, name) in [
       (90.0, PhaseName.first_quarter),
       (180.0, :full_moon),
       (270.0, :last_quarter),
     ] {
-      moment = moment_of_lead(lead, moment + 7 * 24h)
+      moment = nearest_moment_with_lead(lead, moment + 7 * 24h)
       expect phase_at(moment).name() == name
     }
 
-    moment = moment_of_lead(0, moment + 7 * 24h)
+    moment = nearest_moment_with_lead(0, moment + 7 * 24h)
     expect phase_at(moment - 1m).name() == :waning_crescent
     expect phase_at(moment + 1m).name() == :new_moon
   }

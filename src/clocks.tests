@@ -1,7 +1,6 @@
 import tzdata
+import /test/fixtures { clock_of }
 import ./nights { Night }
-
-fn rules_of(name: Str) -> Zone { tzdata.load(name) else panic("the zone exists") }
 
 test "a time takes the zone's offset, or the one from before a change that skips or repeats it" {
   (name, text, offset) = each(
@@ -29,7 +28,7 @@ test "a time takes the zone's offset, or the one from before a change that skips
     ("America/Santiago", "9999-12-31 23:59", "-03:00"),
   )
   some(Night { date, at: some(at) }) = Night.read(text) else panic("the text is valid")
-  expect "{LocalClock.zoned(rules_of(name)).resolve(date, at)}" == "{text}{offset}"
+  expect "{clock_of(name).resolve(date, at)}" == "{text}{offset}"
 }
 
 test "a moment's local time names that moment, and has no date outside the years 0 to 9999" {
@@ -45,8 +44,8 @@ test "a moment's local time names that moment, and has no date outside the years
 test "around every zone's every change up to 2040, a time means what the zone library says" {
   set_time_limit(120s)
   for name in tzdata.names() {
-    rules = rules_of(name)
-    clock = LocalClock.zoned(rules)
+    clock = clock_of(name)
+    :zoned(rules) = clock else panic("the clock has a zone")
     var since = Moment.from_seconds(time.min_millis / 1000)
     while rules.next_change(since) is some(change) and time.date(change).year < 2040 {
       [before, after] = [since, change].map(moment => {

@@ -1,11 +1,5 @@
-import tzdata
+import /test/fixtures { clock_of, cycle, moment_of, month_of }
 import ./orbits
-
-fn month_of(text: Str) -> YearMonth { YearMonth.parse(text) else panic("the month is valid") }
-
-fn clock_of(name: Str) -> LocalClock { :zoned(tzdata.load(name) else panic("the zone exists")) }
-
-const cycle = [PhaseName.new_moon, :first_quarter, :full_moon, :last_quarter]
 
 // A slow model, which looks at every minute of a month on a clock with a fixed offset.
 fn events_by_minute(month: YearMonth, offset: time.Offset) -> List<(PhaseName, Moment)> {
@@ -48,7 +42,7 @@ test "published events are within five minutes" {
     ("2025-03-14T06:55:00Z", PhaseName.full_moon),
     ("2044-01-21T23:47:00Z", PhaseName.last_quarter),
   )
-  moment = time.parse(text) else panic("the time is valid")
+  moment = moment_of(text)
   expect in_month(time.date(moment).year_month(), :fixed(0))
     .any(event => event.name == name and moment - 5m <= event.at.moment() <= moment + 5m)
 }

@@ -4,6 +4,7 @@ import shlex
 import time
 import unix
 import server/scenarios { CommandResult, read_file, read_file_bytes, run_command }
+import /test/fixtures { moment_of }
 import ./sky_model { gap, rough_sky }
 import ./svg_viewer { Viewer }
 
@@ -794,8 +795,6 @@ fn expect_moons_of(arguments: Str, moments: [Moment]) {
     })
   }
 }
-
-fn moment_of(text: Str) -> Moment { time.parse(text) else panic("the time is valid") }
 
 // These wax and wane in different seasons, so their limbs tilt both north and south.
 test "in a picture of some nights, each lit side faces the sun" with scenarios {

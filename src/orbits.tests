@@ -1,4 +1,4 @@
-import time
+import /test/fixtures { moment_of }
 
 const julian_day_of_2000 = 2_451_545.0
 
@@ -16,6 +16,6 @@ test "the moon on 1992-04-12, from Meeus's example 47.a" {
 }
 
 test "dynamical time was about 64 seconds ahead at the start of 2000" {
-  noon = time.parse("2000-01-01T12:00:00Z") else panic("the time is valid")
+  noon = moment_of("2000-01-01T12:00:00Z")
   expect (dynamical_days(noon) * 86_400 - 64).abs() < 30
 }

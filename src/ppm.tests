@@ -1,4 +1,5 @@
 import time { YearMonth }
+import /test/fixtures { month_of }
 import ./calendar { WeekStart }
 import ./light { Boost }
 import ./page_samples { sample_page, weeks_of }
@@ -123,6 +124,6 @@ test "a page is the strip cut into weeks, and black where there's no day" (
 }
 
 test "that holds for four weeks and for six, and in the first month and the last" {
-  month = YearMonth.parse(each("2027-02", "2027-05", "0000-01", "9999-12")) else panic("it's valid")
+  month = month_of(each("2027-02", "2027-05", "0000-01", "9999-12"))
   expect_strip_cut_into_weeks(sample_page(month, each(WeekStart.all), 8))
 }

@@ -1,15 +1,12 @@
 import time { YearMonth }
 import tzdata
+import /test/fixtures { clock_of, month_of }
 import ./calendar { WeekStart }
 import ./clocks { LocalClock }
 import ./disk { Diameter }
 import ./light { Boost }
 import ./page_samples { sample_page, weeks_of }
 import ./svg_viewer { Tag, Viewer, color_of }
-
-fn month_of(text: Str) -> YearMonth { YearMonth.parse(text) else panic("the month is valid") }
-
-fn clock_of(name: Str) -> LocalClock { :zoned(tzdata.load(name) else panic("the zone exists")) }
 
 type Area { left: F64, top: F64, right: F64, bottom: F64 }
 

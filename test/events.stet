@@ -3,20 +3,16 @@
 import cores
 import time { YearMonth }
 import tzdata
-import /src/age { PhaseName }
 import /src/almanac
 import /src/clocks { LocalClock }
 import /src/events { Event }
-
-const cycle = [PhaseName.new_moon, :first_quarter, :full_moon, :last_quarter]
+import ./fixtures { clock_of, cycle }
 
 fn events_of(first_year: time.Year, last_year: time.Year, clock: LocalClock) -> List<Event> {
   months =
     YearMonth { year: first_year, month: 1 }.through(YearMonth { year: last_year, month: 12 })
   cores.map(months, month => events.in_month(month, clock)).flat_map(found => found)
 }
-
-fn clock_of(name: Str) -> LocalClock { :zoned(tzdata.load(name) else panic("the zone exists")) }
 
 // The first event that isn't the next in the cycle, or isn't about a week after the one before.
 fn first_out_of_step(found: [Event]) -> Event? {

@@ -1,24 +1,22 @@
 // Goes through every lunation that a date can fall in, from year 0 to year 9999. The prover can't
 // follow the orbits' series, so this is what shows that no date reaches the panic for an age of 30.
 import cores
-import time
 import /src/age { PhaseName }
 import /src/almanac
 import /src/orbits
 import /src/phase { Phase, mean_lunation_days }
+import ./fixtures { moment_of }
 
 // Lunation 0 began on 2000-01-06. These leave room for any offset from UTC.
 const first_lunation = -24_739
 const last_lunation = 98_947
-
-fn moment_of(text: Str) -> Moment { time.parse(text) else panic("the time is valid") }
 
 fn duration_of(days: F64) -> Duration {
   Duration.from_float_seconds(days * 86_400) else panic("it's under 10,000 years")
 }
 
 // When the moon is `lead` degrees ahead of the sun. This doesn't use the almanac's own search.
-fn moment_of_lead(lunation: Int, lead: F64) -> Moment {
+fn moment_in_lunation(lunation: Int, lead: F64) -> Moment {
   lunations = F64(lunation) + lead / 360
   var moment = moment_of("2000-01-06T14:20:00Z") + duration_of(lunations * mean_lunation_days)
   for _ in 0..20 {
@@ -71,8 +69,8 @@ fn has_age(moon: Phase, elapsed: Duration) -> Bool {
 }
 
 fn is_right(lunation: Int) -> Bool {
-  start = moment_of_lead(lunation, 0)
-  end = moment_of_lead(lunation + 1, 0)
+  start = moment_in_lunation(lunation, 0)
+  end = moment_in_lunation(lunation + 1, 0)
   length_days = (end - start).float_seconds() / 86_400
   youngest = almanac.phase_at(start + 1m)
   oldest = almanac.phase_at(end - 1m)
@@ -85,15 +83,15 @@ fn is_right(lunation: Int) -> Bool {
     and youngest.age.tenths == 0
     and 0 < length_days - F64(oldest.age.tenths) / 10 < 0.101
     and quarters.all(((lead, name)) => {
-      moment = moment_of_lead(lunation, lead)
+      moment = moment_in_lunation(lunation, lead)
       moon = almanac.phase_at(moment)
       moon.name() == name and has_age(moon, moment - start)
     })
 }
 
 fn main() -> u8 {
-  if moment_of_lead(first_lunation, 0) > moment_of("0000-01-01T00:00:00Z") - 24h
-      or moment_of_lead(last_lunation + 1, 0) < moment_of("9999-12-31T23:59:59Z") + 24h {
+  if moment_in_lunation(first_lunation, 0) > moment_of("0000-01-01T00:00:00Z") - 24h
+      or moment_in_lunation(last_lunation + 1, 0) < moment_of("9999-12-31T23:59:59Z") + 24h {
     Console.print("the lunations don't cover every date")
     return 1
   }
@@ -101,7 +99,7 @@ fn main() -> u8 {
   lunations = List.filled_by(last_lunation - first_lunation + 1, index => first_lunation + index)
   index = cores.map(lunations, is_right).find(false) else return 0
   Console.print(
-    "the lunation from {moment_of_lead(lunations[index], 0)} has a wrong time, age or name"
+    "the lunation from {moment_in_lunation(lunations[index], 0)} has a wrong time, age or name"
   )
   1
 }
