@@ -29,7 +29,7 @@ test "the age starts again within five minutes of a published new moon" {
   expect phase_at(new_moon + 10 * 24h + 5m).age == Age { tenths: 100 }
 }
 
-test "published quarters and full moons" {
+test "published quarters and full moons have their names and lit fractions" {
   (text, name, fraction) = each(
     ("2024-01-04T03:30:00Z", PhaseName.last_quarter, 0.5013),
     ("2024-01-18T03:52:00Z", PhaseName.first_quarter, 0.5013),
@@ -81,7 +81,7 @@ test "the name, the age and the picture agree through a 19-year cycle" {
   for step in 0..9800 { expect_consistent(start + 17h * step) }
 }
 
-test "they also agree from year 0 to year 9999" {
+test "the name, the age and the picture agree from year 0 to year 9999" {
   first = moment_of("0000-01-01T00:00:00Z")
   for step in 0..9990 { expect_consistent(first + 8773h * step) }
   expect_consistent(first - 24h)

@@ -33,7 +33,7 @@ test "the lit share is (1 - cos) / 2, to within a row" (
 
 type LargeDiameter = Int where 121 <= it <= 500
 
-test "the lit share is right at larger sizes too" (
+test "the lit share is right to within a row at diameters from 121 to 500" (
   diameter: LargeDiameter,
   angle: Degrees,
   limb: Degrees,

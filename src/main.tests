@@ -200,7 +200,7 @@ test "in a PPM, --earthshine brightens every dark part and nothing else" with sc
   })
 }
 
-test "in an SVG, it changes every disk's dark circle and nothing else" with scenarios {
+test "in an SVG, --earthshine changes every disk's dark circle and nothing else" with scenarios {
   command = each_command()
   with_tool(() => {
     usual = picture(command, "moon.svg").utf8_lossy()

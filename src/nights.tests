@@ -1,6 +1,8 @@
 import ./clocks { LocalClock }
 
-test "what's printed reads back the same" (night: Night) { expect Night.read("{night}") == night }
+test "a night that's printed reads back the same" (night: Night) {
+  expect Night.read("{night}") == night
+}
 
 test "a time is in UTC unless it has an offset" {
   (text, utc) = each(
@@ -15,7 +17,7 @@ test "a time is in UTC unless it has an offset" {
   expect LocalClock.fixed(0).resolve(date, at).moment() == time.parse(utc)
 }
 
-test "anything else is refused" {
+test "a night with an impossible or ill-formed date, time or offset is refused" {
   text = each(
     "",
     "tonight",
@@ -34,7 +36,7 @@ test "anything else is refused" {
   expect Night.read(text) is none
 }
 
-test "no text makes the reader panic" (text: Text) {
+test "no text makes the reader of nights panic" (text: Text) {
   _ = Night.read(text)
   _ = Night.read("2027-01-15T21:00{text}")
 }

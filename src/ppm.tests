@@ -123,7 +123,7 @@ test "a page is the strip cut into weeks, and black where there's no day" (
   expect_strip_cut_into_weeks(sample_page(month, week_start, diameter, earthshine))
 }
 
-test "that holds for four weeks and for six, and in the first month and the last" {
+test "pages of four weeks and six, and the first month's and the last's, are the strip cut up" {
   month = month_of(each("2027-02", "2027-05", "0000-01", "9999-12"))
   expect_strip_cut_into_weeks(sample_page(month, each(WeekStart.all), 8))
 }

@@ -84,7 +84,7 @@ test "a viewer shows the PPM's pixels, with the same limb darkening" (
   expect_same_as_ppm(Strip { moons, diameter, earthshine })
 }
 
-test "it does so at the default size, for a crescent, a gibbous and a full moon" {
+test "a viewer shows the PPM's pixels for a crescent, a gibbous and a full moon of size 400" {
   phase = Phase.from_elongation(each(50.0, 230.0, 180.0), 293.0)
   expect_same_as_ppm(Strip { moons: [Moon { label: "", phase }], diameter: 400, earthshine: 1.0 })
 }

@@ -131,7 +131,7 @@ test "at any time and offset, the heading says that north is up" (
   expect_north_up(:fixed(offset), drawn_for)
 }
 
-test "it does in every zone too, and fits the page beside the longest time" {
+test "in every zone, the heading says that north is up, and fits with the longest time" {
   set_time_limit(120s)
   for name in tzdata.names() {
     expect_north_up(clock_of(name), time.TimeOfDay { hour: 20, minute: 0, second: 0, ms: 555 })
@@ -230,7 +230,7 @@ test "lettering is large enough, stands out, overlaps nothing and stays in its c
   expect_tidy(sample_page(month, week_start, diameter))
 }
 
-test "that holds at the extremes, with the longest zone name and a moon that's 100.0% lit" {
+test "lettering is tidy at extreme sizes, with the longest zone name and a moon 100.0% lit" {
   name = tzdata.names().max_by(name => name.size) else panic("there are zones")
   page = sample_page(month_of("2015-09"), :sunday, each(1, 10, 120, 65_535), clock: clock_of(name))
   expect document(page).contains(">100.0% lit<")
