@@ -2,24 +2,20 @@ import ./disk { Diameter }
 import ./light { Boost }
 import ./phase { Degrees }
 import ./ppm
-import ./svg_viewer { Viewer }
+import ./svg_viewer { Viewer, color_of, tags_of }
 
 fn drawing(angles: [Degrees], limb: Degrees? = none, earthshine: Boost? = 1.0) -> Text {
   moons = angles.map(angle => Moon { label: "<label>", phase: Phase.from_elongation(angle, limb) })
   document(Strip { moons, diameter: 200, earthshine })
 }
 
-fn numbers_between(text: Str, start: Str, end: u8) -> List<F64> {
-  (_, some(rest)) = text.cut_text(start) else panic("the attribute is missing")
-  rest.cut(end).0.words().filter_map(word => word.to_float())
-}
-
 test "the lit outline has the right half-width, area and direction" (
   angle: Degrees,
   limb: Degrees,
 ) {
-  image = drawing([angle], limb)
-  outline = numbers_between(image, "<path d=\"", '"')
+  tags = tags_of(drawing([angle], limb))
+  path = tags.first_where(tag => tag.name == "path") else panic("the lit part is missing")
+  outline = path.numbers("d")
   half_width = outline[9]
   sweep = outline[13]
   expect outline == [0, -100, 100, 100, 0, 0, 1, 0, 100, half_width, 100, 0, 0, sweep, 0, -100]
@@ -31,7 +27,7 @@ test "the lit outline has the right half-width, area and direction" (
   expect (share - (1 - angle.to_radians().cos()) / 2).abs() < 1e-7
 
   // North is up, which is toward -y, and east is toward -x.
-  matrix = numbers_between(image, "matrix(", ')')
+  matrix = path.transform("matrix")
   expect (matrix[0] + limb.to_radians().sin()).abs() < 1e-5
   expect (matrix[1] + limb.to_radians().cos()).abs() < 1e-5
   expect matrix[2..] == [-matrix[1], matrix[0], 0, 0]
@@ -95,32 +91,28 @@ test "a caption's lines are below the disk, apart, inside the picture and light"
 ) {
   moon = Moon { label: "2027-01-15 21:00-05:00", phase: Phase.from_elongation(90) }
   strip = Strip { moons: [moon], diameter, earthshine: 1.0 }
-  image = document(strip)
-  (_, some(lettering)) = image.cut_text("<g font-family") else panic("the caption is missing")
-  usual_size = numbers_between(lettering, "font-size=\"", '"')[0]
-  lines = lettering.split_text("<text").list()[1..]
+  tags = tags_of(document(strip))
+  start = tags.find_where(tag => tag.attributes.has("font-family")) else panic("it has no caption")
+  lettering = tags[start..]
+  lines = lettering.filter(tag => tag.name == "text")
   expect lines.size == 3
 
   // These are measured down from the disk's center. A fifth of a font's size is below its baseline.
   var used = F64(diameter) / 2
   for line in lines {
-    size = if line.contains("font-size") {
-      numbers_between(line, "font-size=\"", '"')[0]
-    } else {
-      usual_size
-    }
-
-    baseline = numbers_between(line, "y=\"", '"')[0]
+    size = (if line.attributes.has("font-size") { line } else { lettering[0] }).number("font-size")
+    baseline = line.number("y")
     expect size >= F64(diameter) / 20
     expect baseline - size * 0.8 >= used
     used = baseline + size * 0.2
   }
 
-  expect F64(strip.cell_size()) / 2 + used <= numbers_between(image, "height=\"", '"')[0]
+  expect F64(strip.cell_size()) / 2 + used <= tags[0].number("height")
 
-  colors = lettering.split_text("fill=\"#").list()[1..]
-  expect colors.size == 2
-  for fill in colors {
-    expect codec.from_hex(fill[..6])?.min() is some(level) and level >= 128
+  colored = lettering.filter(tag => tag.attributes.has("fill"))
+  expect colored.size == 2
+  for tag in colored {
+    expect tag.value("fill").starts_with("#")
+    expect color_of(tag.value("fill")).min() is some(level) and level >= 128
   }
 }

@@ -17,6 +17,11 @@ pub fn Tag.read(text: Str) -> Tag {
   Tag { name, attributes }
 }
 
+// An image's opening tags, in order.
+pub fn tags_of(image: Str) -> List<Tag> {
+  image.split('<').filter(text => text != "" and not text.starts_with("/")).map(Tag.read)
+}
+
 fn Tag.expect_only(self, names: Str) { expect @attributes.keys().join(" ") == names }
 
 pub fn Tag.value(self, name: Str) -> Str {
@@ -26,6 +31,9 @@ pub fn Tag.value(self, name: Str) -> Str {
 pub fn Tag.number(self, name: Str) -> F64 {
   @value(name).to_float() else panic("it isn't a number")
 }
+
+// The numbers in a value such as a path's, without the letters between them.
+pub fn Tag.numbers(self, name: Str) -> List<F64> { numbers(@value(name)) }
 
 pub fn Tag.transform(self, kind: Str) -> List<F64> {
   numbers(@value("transform").strip_prefix("{kind}(")?.strip_suffix(")") else panic("it's unknown"))
