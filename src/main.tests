@@ -5,6 +5,7 @@ import time
 import unix
 import server/scenarios { CommandResult, read_file, read_file_bytes, run_command }
 import /test/fixtures { moment_of }
+import ./ppm_reader { Raster }
 import ./sky_model { gap, rough_sky }
 import ./svg_viewer { Viewer }
 
@@ -78,11 +79,13 @@ fn picture(arguments: Str, name: Str) -> List<u8> {
   read_file_bytes(name) else panic("no picture was saved")
 }
 
+fn raster(arguments: Str) -> Raster { Raster.read(picture(arguments, "moon.ppm")) }
+
 // The red of each of a two-pixel disk's pixels, from top left to bottom right.
 fn tiny_disk(arguments: Str) -> List<u8> {
-  file = picture("{arguments} --size 2", "moon.ppm")
-  pixels = file.strip_prefix("P6\n4 4\n255\n") else panic("the header is wrong")
-  [5, 6, 9, 10].map(index => pixels[index * 3])
+  image = raster("{arguments} --size 2")
+  expect image.size() == (4, 4)
+  [(1, 1), (2, 1), (1, 2), (2, 2)].map(((column, row)) => image.color_at(column, row)[0])
 }
 
 test "the options reach the picture" with scenarios {
@@ -113,8 +116,8 @@ test "an elongation and a limb outside one turn are drawn, under a name in capit
 test "--no-earthshine leaves every dark part of a strip black" with scenarios {
   with_tool(() => {
     for arguments in ["month 2027-01", "night 2027-01-03 2027-01-11"] {
-      pixels = picture("{arguments} --size 10 --no-earthshine", "strip.ppm").cut_bytes("\n255\n").1
-      expect pixels is some(bytes) and bytes.all(byte => byte == 0 or byte > 148)
+      image = raster("{arguments} --size 10 --no-earthshine")
+      expect image.pixels.all(byte => byte == 0 or byte > 148)
     }
   })
 }
@@ -155,9 +158,9 @@ test "--earthshine changes no line, with a picture or without" with scenarios {
 
 // This reads the disk's leftmost pixel, which is dark while the moon waxes.
 fn expect_dark_part(arguments: Str, color: [u8]) {
-  file = picture("{arguments} --size 60", "moon.ppm")
-  pixels = file.strip_prefix("P6\n72 72\n255\n") else panic("the header is wrong")
-  expect pixels[3 * (36 * 72 + 6)..][..3] == color
+  image = raster("{arguments} --size 60")
+  expect image.size() == (72, 72)
+  expect image.color_at(6, 36) == color
   expect disks_in(arguments)[0].contains("fill=\"#{codec.hex(color)}\"")
 }
 
@@ -783,13 +786,12 @@ fn expect_moon_of(moment: Moment, red_at: fn(Int, Int) -> u8) {
 
 // Saves the strip in both formats, and checks its cells against the moments in order.
 fn expect_moons_of(arguments: Str, moments: [Moment]) {
-  width = 72 * moments.size
-  file = picture("{arguments} --size 60", "strip.ppm")
-  pixels = file.strip_prefix("P6\n{width} 72\n255\n") else panic("the header is wrong")
+  image = raster("{arguments} --size 60")
+  expect image.size() == (72 * moments.size, 72)
   viewer = Viewer.open(picture("{arguments} --size 60", "strip.svg").utf8_lossy())
   for index, moment in moments {
     left = 72 * index
-    expect_moon_of(moment, (column, row) => pixels[3 * (row * width + left + column)])
+    expect_moon_of(moment, (column, row) => image.color_at(left + column, row)[0])
     expect_moon_of(moment, (column, row) => {
       viewer.color_at(F64(left + column) + 0.5, F64(row) + 0.5)[0]
     })

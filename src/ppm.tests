@@ -4,6 +4,7 @@ import ./calendar { WeekStart }
 import ./light { Boost }
 import ./page_samples { sample_page, weeks_of }
 import ./phase { Degrees }
+import ./ppm_reader { Raster }
 import ./strip { Moon }
 
 fn strip_of(angles: [Degrees], limb: Degrees?, diameter: Int, earthshine: Boost?) -> Strip {
@@ -15,9 +16,9 @@ fn strip_of(angles: [Degrees], limb: Degrees?, diameter: Int, earthshine: Boost?
 fn pixels_of(strip: Strip, width: Int, height: Int) -> List<u8> {
   var file = List<u8>()
   write(strip, piece => file.extend(piece))
-  pixels = file.strip_prefix("P6\n{width} {height}\n255\n") else panic("the header is wrong")
-  expect pixels.size == width * height * 3
-  copy pixels
+  image = Raster.read(file)
+  expect image.size() == (width, height)
+  image.pixels
 }
 
 test "moons are drawn from left to right, each in its own cell" {

@@ -2,6 +2,7 @@ import ./disk { Diameter }
 import ./light { Boost }
 import ./phase { Degrees }
 import ./ppm
+import ./ppm_reader { Raster }
 import ./svg_viewer { Viewer, color_of, tags_of }
 
 fn drawing(angles: [Degrees], limb: Degrees? = none, earthshine: Boost? = 1.0) -> Text {
@@ -52,19 +53,20 @@ fn expect_same_as_ppm(strip: Strip) {
   viewer = Viewer.open(document(strip))
   var file = List<u8>()
   ppm.write(strip, piece => file.extend(piece))
-  pixels = file.last_items(3 * strip.width() * strip.cell_size())
+  image = Raster.read(file)
+  expect image.size() == (strip.width(), strip.cell_size())
 
   // A pixel whose center is on the terminator may have the color of either side. Between two of
   // the gradient's stops a viewer draws a straight line, which is up to two bytes from the curve.
   nudges = [(0.0, 0.0), (0.001, 0.0), (-0.001, 0.0), (0.0, 0.001), (0.0, -0.001)]
-  for index in 0..pixels.size / 3 {
-    x = F64(index % strip.width()) + 0.5
-    y = F64(index / strip.width()) + 0.5
-    pixel = pixels[3 * index..3 * index + 3]
-    expect nudges.any(((right, down)) => {
-      shown = viewer.color_at(x + right, y + down)
-      [0, 1, 2].all(channel => (Int(shown[channel]) - Int(pixel[channel])).abs() <= 2)
-    })
+  for row in 0..image.height {
+    for column in 0..image.width {
+      pixel = image.color_at(column, row)
+      expect nudges.any(((right, down)) => {
+        shown = viewer.color_at(F64(column) + 0.5 + right, F64(row) + 0.5 + down)
+        [0, 1, 2].all(channel => (Int(shown[channel]) - Int(pixel[channel])).abs() <= 2)
+      })
+    }
   }
 }
 
