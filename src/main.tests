@@ -11,36 +11,66 @@ import ./svg_viewer { Viewer }
 
 fn with_tool(scene: fn()) { scenarios.run(main, autostart: false, scene) }
 
-fn expect_line(arguments: Str, line: Str) {
-  expect run_command(arguments) == CommandResult { stdout: "{line}\n" }
+fn expect_lines(arguments: Str, lines: Str) {
+  expect run_command(arguments) == CommandResult { stdout: "{lines}\n" }
 }
 
-fn expect_refusal(arguments: Str, message: Str) {
+fn saved_names() -> List<Text> {
+  scenarios.main_host().edit_disk(disk => disk.files.keys().map(name => "{name}"))
+}
+
+// Returns the message. A wrong command line exits with 2, prints no line and makes no file.
+fn refusal_of(arguments: Str) -> Text {
+  names_before = saved_names()
   result = run_command(arguments)
   expect result.exit_code == 2
   expect result.stdout == ""
-  expect result.stderr.contains(message)
+  expect saved_names() == names_before
+  result.stderr
+}
+
+fn expect_refusal(arguments: Str, words: Str) { expect refusal_of(arguments).contains(words) }
+
+fn picture(arguments: Str, name: Str) -> List<u8> {
+  expect run_command("{arguments} --out {name}").exit_code == 0
+  read_file_bytes(name) else panic("no picture was saved")
+}
+
+fn raster(arguments: Str) -> Raster { Raster.read(picture(arguments, "moon.ppm")) }
+
+// Each disk's two shapes, in order.
+fn disks_in(arguments: Str) -> List<Text> {
+  picture(arguments, "moons.svg")
+    .utf8_lossy()
+    .lines()
+    .filter(line => line.starts_with("<circle") or line.starts_with("<path"))
+    .map(line => "{line}")
+}
+
+// Leaves out the characters that a message would show by their codes.
+fn printable(text: Str) -> Text {
+  text.char_list().filter(char => not char.is_unsafe_to_print()).map(char => "{char}").join("")
 }
 
 test "an elongation's line has the name, the lit fraction and the age" with scenarios {
   with_tool(() => {
-    expect_line("elongation 0", "elongation 0: New Moon, 0.0% lit, 0.0 days old")
-    expect_line("elongation 60", "elongation 60: Waxing Crescent, 25.0% lit, 4.9 days old")
-    expect_line("elongation 90", "elongation 90: First Quarter, 50.0% lit, 7.3 days old")
-    expect_line("elongation 120", "elongation 120: Waxing Gibbous, 75.0% lit, 9.8 days old")
-    expect_line("elongation 180", "elongation 180: Full Moon, 100.0% lit, 14.7 days old")
-    expect_line("elongation 240", "elongation 240: Waning Gibbous, 75.0% lit, 19.6 days old")
-    expect_line("elongation -90", "elongation 270: Last Quarter, 50.0% lit, 22.1 days old")
-    expect_line("elongation 359.5", "elongation 359.5: Waning Crescent, 0.0% lit, 29.4 days old")
-    expect_line("elongation 360", "elongation 0: New Moon, 0.0% lit, 0.0 days old")
-    expect_line("elongation -0.0", "elongation 0: New Moon, 0.0% lit, 0.0 days old")
+    expect_lines("elongation 0", "elongation 0: New Moon, 0.0% lit, 0.0 days old")
+    expect_lines("elongation 60", "elongation 60: Waxing Crescent, 25.0% lit, 4.9 days old")
+    expect_lines("elongation 90", "elongation 90: First Quarter, 50.0% lit, 7.3 days old")
+    expect_lines("elongation 120", "elongation 120: Waxing Gibbous, 75.0% lit, 9.8 days old")
+    expect_lines("elongation 180", "elongation 180: Full Moon, 100.0% lit, 14.7 days old")
+    expect_lines("elongation 240", "elongation 240: Waning Gibbous, 75.0% lit, 19.6 days old")
+    expect_lines("elongation -90", "elongation 270: Last Quarter, 50.0% lit, 22.1 days old")
+    expect_lines("elongation 359.5", "elongation 359.5: Waning Crescent, 0.0% lit, 29.4 days old")
+    expect_lines("elongation 360", "elongation 0: New Moon, 0.0% lit, 0.0 days old")
+    expect_lines("elongation -0.0", "elongation 0: New Moon, 0.0% lit, 0.0 days old")
   })
 }
 
 test "an elongation outside one turn is printed with no stray digits" with scenarios {
   with_tool(() => {
-    expect_line("elongation -300.1", "elongation 59.9: Waxing Crescent, 24.9% lit, 4.9 days old")
-    expect_line("elongation 360.1", "elongation 0.1: New Moon, 0.0% lit, 0.0 days old")
+    expect_lines("elongation -300.1", "elongation 59.9: Waxing Crescent, 24.9% lit, 4.9 days old")
+    expect_lines("elongation 360.1", "elongation 0.1: New Moon, 0.0% lit, 0.0 days old")
   })
 }
 
@@ -74,13 +104,6 @@ test "an elongation has to be a finite number" with scenarios {
   })
 }
 
-fn picture(arguments: Str, name: Str) -> List<u8> {
-  expect run_command("{arguments} --out {name}").exit_code == 0
-  read_file_bytes(name) else panic("no picture was saved")
-}
-
-fn raster(arguments: Str) -> Raster { Raster.read(picture(arguments, "moon.ppm")) }
-
 // The red of each of a two-pixel disk's pixels, from top left to bottom right.
 fn tiny_disk(arguments: Str) -> List<u8> {
   image = raster("{arguments} --size 2")
@@ -103,7 +126,7 @@ test "the options reach the picture" with scenarios {
 test "an elongation and a limb outside one turn are drawn, under a name in capitals"
     with scenarios {
   with_tool(() => {
-    expect_line(
+    expect_lines(
       "elongation -300.1 --limb 400 --size 10 --out A.PPM",
       "elongation 59.9: Waxing Crescent, 24.9% lit, 4.9 days old",
     )
@@ -124,7 +147,7 @@ test "--no-earthshine leaves every dark part of a strip black" with scenarios {
 
 test "--earthshine changes no line, with a picture or without" with scenarios {
   with_tool(() => {
-    expect_line(
+    expect_lines(
       "night 2027-03-18 2027-03-19 --zone America/New_York --earthshine 2.5",
       """
         2027-03-18 21:00-04:00: Waxing Gibbous, 85.2% lit, 10.6 days old
@@ -134,17 +157,17 @@ test "--earthshine changes no line, with a picture or without" with scenarios {
 
     expect saved_names().is_empty()
 
-    expect_line(
+    expect_lines(
       "elongation 90 --earthshine 4 --size 60 --out quarter.ppm",
       "elongation 90: First Quarter, 50.0% lit, 7.3 days old",
     )
 
-    expect_line(
+    expect_lines(
       "elongation 150 --earthshine 20 --out gibbous.svg",
       "elongation 150: Waxing Gibbous, 93.3% lit, 12.3 days old",
     )
 
-    expect_line(
+    expect_lines(
       "calendar 2027-05 --zone Europe/Berlin --earthshine 1.5 --out may.svg",
       """
         2027-05-06 12:58+02:00: New Moon
@@ -222,12 +245,9 @@ test "in an SVG, --earthshine changes every disk's dark circle and nothing else"
 
 // The message names the option and its range, and has no other number.
 fn expect_bad_earthshine(arguments: Str) {
-  result = run_command(arguments)
-  expect result.exit_code == 2
-  expect result.stdout == ""
-  expect result.stderr.contains("--earthshine") and result.stderr.contains("from 1 to 20")
-  expect not result.stderr.replace("from 1 to 20", "").bytes.any(byte => byte.is_digit())
-  expect saved_names().is_empty()
+  message = refusal_of(arguments)
+  expect message.contains("--earthshine") and message.contains("from 1 to 20")
+  expect not message.replace("from 1 to 20", "").bytes.any(byte => byte.is_digit())
 }
 
 test "--earthshine is from 1 to 20, and can't go with --no-earthshine" with scenarios {
@@ -259,7 +279,7 @@ test "any value of --earthshine is taken if it's from 1 to 20, or else refused w
     "elongation 90 --size 2 --out moon.svg --earthshine{each(" ", "=")}{shlex.quote(times)}"
   with_tool(() => {
     if times.to_float() is some(value) and 1 <= value <= 20 {
-      expect_line(arguments, "elongation 90: First Quarter, 50.0% lit, 7.3 days old")
+      expect_lines(arguments, "elongation 90: First Quarter, 50.0% lit, 7.3 days old")
     } else {
       expect_bad_earthshine(arguments)
     }
@@ -291,7 +311,7 @@ test "a picture that can't be made is reported" with scenarios {
 
 test "each night has a line, in the order given" with scenarios {
   with_tool(() => {
-    expect_line(
+    expect_lines(
       "night 2027-01-15 1992-04-12T00:00 2027-01-15",
       """
         2027-01-15 21:00Z: First Quarter, 50.3% lit, 8.0 days old
@@ -301,7 +321,7 @@ test "each night has a line, in the order given" with scenarios {
     )
 
     // New moon was at 20:24 UTC.
-    expect_line(
+    expect_lines(
       "night 2027-01-07T15:30Z 2027-01-07 --at 15:30-05:00",
       """
         2027-01-07 15:30Z: Waning Crescent, 0.1% lit, 29.6 days old
@@ -314,7 +334,7 @@ test "each night has a line, in the order given" with scenarios {
 // Columbus saw an eclipse of the moon on 1504-02-29, by the Julian calendar.
 test "a date before 1582 is Gregorian too" with scenarios {
   with_tool(() => {
-    expect_line(
+    expect_lines(
       "night 1504-02-29 1504-03-10",
       """
         1504-02-29 21:00Z: Waxing Crescent, 17.2% lit, 3.8 days old
@@ -326,7 +346,7 @@ test "a date before 1582 is Gregorian too" with scenarios {
 
 test "if an option is repeated, the last one counts" with scenarios {
   with_tool(() => {
-    expect_line(
+    expect_lines(
       "night 2027-01-22 --at 06:00 --at 22:00+01:00",
       "2027-01-22 22:00+01:00: Full Moon, 99.8% lit, 15.0 days old",
     )
@@ -335,7 +355,7 @@ test "if an option is repeated, the last one counts" with scenarios {
 
 test "a date's own time takes the offset in --at, unless it has one too" with scenarios {
   with_tool(() => {
-    expect_line(
+    expect_lines(
       "night 2027-01-07T18:00 2027-01-07 --at 21:00-05:00",
       """
         2027-01-07 18:00-05:00: New Moon, 0.1% lit, 0.1 days old
@@ -344,7 +364,7 @@ test "a date's own time takes the offset in --at, unless it has one too" with sc
     )
 
     dates = "2027-03-19T04:30 2027-03-19T04:30Z 2027-03-19T04:30-08:00 2027-03-19"
-    expect_line(
+    expect_lines(
       "night {dates} --at 20:00+05:30 --out notes.svg",
       """
         2027-03-19 04:30+05:30: Waxing Gibbous, 84.5% lit, 10.5 days old
@@ -356,7 +376,7 @@ test "a date's own time takes the offset in --at, unless it has one too" with sc
 
     expect read_file("notes.svg") is some(image) and image.contains(">2027-03-19 04:30+05:30<")
 
-    expect_line(
+    expect_lines(
       "night 2027-01-07T18:00 2027-01-09 --at 22:00",
       """
         2027-01-07 18:00Z: Waning Crescent, 0.1% lit, 29.7 days old
@@ -434,12 +454,8 @@ test "a date that doesn't exist is refused" with scenarios {
 
 fn expect_bad_date(arguments: Str, quoted: Str) {
   forms = "2027-01-15, 2027-01-15T21:00 or 2027-01-15T21:00-05:00"
-  expect run_command(arguments) == CommandResult {
-    exit_code: 2,
-    stderr: "moon: \"{quoted}\" must be a date, such as {forms} (see --help)\n",
-  }
-
-  expect saved_names().is_empty()
+  expect refusal_of(arguments)
+    == "moon: \"{quoted}\" must be a date, such as {forms} (see --help)\n"
 }
 
 test "the refusal of a list quotes its first bad date" with scenarios {
@@ -462,11 +478,6 @@ test "the refusal of a list quotes its first bad date" with scenarios {
   })
 }
 
-// Leaves out the characters that a message would show by their codes.
-fn printable(text: Str) -> Text {
-  text.char_list().filter(char => not char.is_unsafe_to_print()).map(char => "{char}").join("")
-}
-
 test "wherever a slip is in a date, and that date in its list, it's quoted whole" (
   good: List<Night>,
   intended: Night,
@@ -484,7 +495,7 @@ test "wherever a slip is in a date, and that date in its list, it's quoted whole
 test "with --zone, a time with no offset is on that zone's clocks" with scenarios {
   dates = "2027-03-13 2027-03-14 2027-03-14T02:30 2027-11-07T01:30 2027-07-04T21:00Z 1880-01-10"
   with_tool(() => {
-    expect_line(
+    expect_lines(
       "night {dates} --zone America/New_York",
       """
         2027-03-13 21:00-05:00: Waxing Crescent, 32.5% lit, 5.6 days old
@@ -500,7 +511,7 @@ test "with --zone, a time with no offset is on that zone's clocks" with scenario
 
 test "a time keeps its seconds, and a date that its zone skipped has its night" with scenarios {
   with_tool(() => {
-    expect_line(
+    expect_lines(
       "night '2027-01-22 21:00:30' 2011-12-30 2027-01-22 --zone Pacific/Apia",
       """
         2027-01-22 21:00:30+13:00: Full Moon, 99.9% lit, 14.4 days old
@@ -513,7 +524,7 @@ test "a time keeps its seconds, and a date that its zone skipped has its night" 
 
 test "the zone EST has no summer time" with scenarios {
   with_tool(() => {
-    expect_line(
+    expect_lines(
       "calendar 2027-07 --zone EST",
       """
         2027-07-03 22:02-05:00: New Moon
@@ -527,7 +538,7 @@ test "the zone EST has no summer time" with scenarios {
 
 test "a month's lines and captions follow the clocks when they change" with scenarios {
   with_tool(() => {
-    expect_line(
+    expect_lines(
       "month 2027-10 --zone Europe/London --at 22:30 --out month.svg",
       """
         2027-10-01 22:30+01:00: Waxing Crescent, 4.4% lit, 1.7 days old
@@ -585,7 +596,7 @@ test "an unknown zone is refused, and so is a zone with an offset in --at" with 
 
 test "a calendar prints the month's events in local time" with scenarios {
   with_tool(() => {
-    expect_line(
+    expect_lines(
       "calendar 2027-03 --zone America/New_York --out march.svg",
       """
         2027-03-08 04:29-05:00: New Moon
@@ -595,7 +606,7 @@ test "a calendar prints the month's events in local time" with scenarios {
         """,
     )
 
-    expect_line(
+    expect_lines(
       "calendar 2018-02 --week-start sunday --size 20 --out february.ppm",
       """
         2018-02-07 15:54Z: Last Quarter
@@ -604,7 +615,7 @@ test "a calendar prints the month's events in local time" with scenarios {
         """,
     )
 
-    expect_line(
+    expect_lines(
       "calendar 2027-09 --zone Australia/Sydney",
       """
         2027-09-01 03:41+10:00: New Moon
@@ -615,7 +626,7 @@ test "a calendar prints the month's events in local time" with scenarios {
         """,
     )
 
-    expect_line(
+    expect_lines(
       "calendar 2027-09 --at 20:00+05:30",
       """
         2027-09-08 00:01+05:30: First Quarter
@@ -634,7 +645,7 @@ test "a calendar prints the month's events in local time" with scenarios {
 test "a page gives an event's offset if the clocks show its time for the second time"
     with scenarios {
   with_tool(() => {
-    expect_line(
+    expect_lines(
       "calendar 2042-04 --zone Pacific/Auckland --out auckland.svg",
       """
         2042-04-06 02:16+12:00: Full Moon
@@ -663,15 +674,6 @@ test "night gives each of a calendar's times the same name" with scenarios {
   })
 }
 
-// Each disk's two shapes, in order.
-fn disks_in(arguments: Str) -> List<Text> {
-  picture(arguments, "moons.svg")
-    .utf8_lossy()
-    .lines()
-    .filter(line => line.starts_with("<circle") or line.starts_with("<path"))
-    .map(line => "{line}")
-}
-
 test "a calendar's page has the moons that month draws with the same options" with scenarios {
   arguments = each(
     "2027-03",
@@ -692,7 +694,7 @@ test "a page says what its moons are drawn for, and which way is up" with scenar
     image = picture("calendar 2027-09 --at 20:00+05:30", "page.svg").utf8_lossy()
     expect image.contains(">Moons drawn for 20:00, UTC+05:30, with north up</text>")
 
-    expect_line(
+    expect_lines(
       "calendar 2027-01 --zone Australia/Sydney --out sydney.svg",
       """
         2027-01-08 07:25+11:00: New Moon
@@ -821,10 +823,6 @@ test "a picture replaces a longer file of its name" with scenarios {
     expect picture("month 2027-01 --size 10", name).size > fresh.size
     expect picture("elongation 90 --size 2", name) == fresh
   })
-}
-
-fn saved_names() -> List<Text> {
-  scenarios.main_host().edit_disk(disk => disk.files.keys().map(name => "{name}"))
 }
 
 // Each sync takes a second here, so the signal comes at each stage of the save in turn.
