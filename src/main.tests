@@ -1,26 +1,24 @@
 // These tests run the real main on a simulated machine.
-import codec
 import shlex
 import time
-import unix
 import server/scenarios { CommandResult, read_file, read_file_bytes, run_command }
-import /test/fixtures { moment_of }
 import ./ppm_reader { Raster }
 import ./sky_model { gap, rough_sky }
 import ./svg_viewer { Viewer }
+import /test/fixtures { moment_of }
 
-fn with_tool(scene: fn()) { scenarios.run(main, autostart: false, scene) }
+pub fn with_tool(scene: fn()) { scenarios.run(main, autostart: false, scene) }
 
-fn expect_lines(arguments: Str, lines: Str) {
+pub fn expect_lines(arguments: Str, lines: Str) {
   expect run_command(arguments) == CommandResult { stdout: "{lines}\n" }
 }
 
-fn saved_names() -> List<Text> {
+pub fn saved_names() -> List<Text> {
   scenarios.main_host().edit_disk(disk => disk.files.keys().map(name => "{name}"))
 }
 
 // Returns the message. A wrong command line exits with 2, prints no line and makes no file.
-fn refusal_of(arguments: Str) -> Text {
+pub fn refusal_of(arguments: Str) -> Text {
   names_before = saved_names()
   result = run_command(arguments)
   expect result.exit_code == 2
@@ -29,17 +27,17 @@ fn refusal_of(arguments: Str) -> Text {
   result.stderr
 }
 
-fn expect_refusal(arguments: Str, words: Str) { expect refusal_of(arguments).contains(words) }
+pub fn expect_refusal(arguments: Str, words: Str) { expect refusal_of(arguments).contains(words) }
 
-fn picture(arguments: Str, name: Str) -> List<u8> {
+pub fn picture(arguments: Str, name: Str) -> List<u8> {
   expect run_command("{arguments} --out {name}").exit_code == 0
   read_file_bytes(name) else panic("no picture was saved")
 }
 
-fn raster(arguments: Str) -> Raster { Raster.read(picture(arguments, "moon.ppm")) }
+pub fn raster(arguments: Str) -> Raster { Raster.read(picture(arguments, "moon.ppm")) }
 
 // Each disk's two shapes, in order.
-fn disks_in(arguments: Str) -> List<Text> {
+pub fn disks_in(arguments: Str) -> List<Text> {
   picture(arguments, "moons.svg")
     .utf8_lossy()
     .lines()
@@ -48,7 +46,7 @@ fn disks_in(arguments: Str) -> List<Text> {
 }
 
 // Leaves out the characters that a message would show by their codes.
-fn printable(text: Str) -> Text {
+pub fn printable(text: Str) -> Text {
   text.char_list().filter(char => not char.is_unsafe_to_print()).map(char => "{char}").join("")
 }
 
@@ -133,156 +131,6 @@ test "an elongation and a limb outside one turn are drawn, under a name in capit
 
     expect read_file_bytes("A.PPM") is some(file) and file.starts_with("P6\n12 12\n255\n")
     expect read_file_bytes("A.PPM") == picture("elongation 59.9 --limb 40 --size 10", "plain.ppm")
-  })
-}
-
-test "--no-earthshine leaves every dark part of a strip black" with scenarios {
-  with_tool(() => {
-    for arguments in ["month 2027-01", "night 2027-01-03 2027-01-11"] {
-      image = raster("{arguments} --size 10 --no-earthshine")
-      expect image.pixels.all(byte => byte == 0 or byte > 148)
-    }
-  })
-}
-
-test "--earthshine changes no line, with a picture or without" with scenarios {
-  with_tool(() => {
-    expect_lines(
-      "night 2027-03-18 2027-03-19 --zone America/New_York --earthshine 2.5",
-      """
-        2027-03-18 21:00-04:00: Waxing Gibbous, 85.2% lit, 10.6 days old
-        2027-03-19 21:00-04:00: Waxing Gibbous, 92.5% lit, 11.6 days old
-        """,
-    )
-
-    expect saved_names().is_empty()
-
-    expect_lines(
-      "elongation 90 --earthshine 4 --size 60 --out quarter.ppm",
-      "elongation 90: First Quarter, 50.0% lit, 7.3 days old",
-    )
-
-    expect_lines(
-      "elongation 150 --earthshine 20 --out gibbous.svg",
-      "elongation 150: Waxing Gibbous, 93.3% lit, 12.3 days old",
-    )
-
-    expect_lines(
-      "calendar 2027-05 --zone Europe/Berlin --earthshine 1.5 --out may.svg",
-      """
-        2027-05-06 12:58+02:00: New Moon
-        2027-05-13 06:43+02:00: First Quarter
-        2027-05-20 12:59+02:00: Full Moon
-        2027-05-28 15:58+02:00: Last Quarter
-        """,
-    )
-  })
-}
-
-// This reads the disk's leftmost pixel, which is dark while the moon waxes.
-fn expect_dark_part(arguments: Str, color: [u8]) {
-  image = raster("{arguments} --size 60")
-  expect image.size() == (72, 72)
-  expect image.color_at(6, 36) == color
-  expect disks_in(arguments)[0].contains("fill=\"#{codec.hex(color)}\"")
-}
-
-test "--earthshine brightens the dark part in both formats, as far as the limb" with scenarios {
-  with_tool(() => {
-    expect_dark_part("elongation 90", [30, 34, 44])
-    expect_dark_part("elongation 90 --earthshine 2.5", [51, 57, 71])
-    expect_dark_part("elongation 90 --earthshine 4", [65, 72, 89])
-    expect_dark_part("elongation 150 --earthshine 20", [100, 110, 134])
-    expect_dark_part("elongation 30 --earthshine 20", [113, 125, 152])
-  })
-}
-
-fn each_command() -> Str {
-  each("elongation 40", "night 2027-03-10 2027-03-19", "month 2027-03", "calendar 2027-03")
-}
-
-test "--earthshine 1 is the default" with scenarios {
-  command = "{each_command()} --size 10"
-  name = each("moon.ppm", "moon.svg")
-  with_tool(() => {
-    expect picture("{command} --earthshine 1", name) == picture(command, name)
-  })
-}
-
-test "in a PPM, --earthshine brightens every dark part and nothing else" with scenarios {
-  command = "{each_command()} --size 10"
-  with_tool(() => {
-    without = picture("{command} --no-earthshine", "moon.ppm")
-    usual = picture(command, "moon.ppm")
-    boosted = picture("{command} --earthshine 20", "moon.ppm")
-    expect boosted.size == usual.size and usual != without
-    for at, byte in boosted {
-      if usual[at] == without[at] {
-        expect byte == usual[at]
-      } else {
-        expect usual[at] < byte <= 152
-      }
-    }
-  })
-}
-
-test "in an SVG, --earthshine changes every disk's dark circle and nothing else" with scenarios {
-  command = each_command()
-  with_tool(() => {
-    usual = picture(command, "moon.svg").utf8_lossy()
-    boosted = picture("{command} --earthshine 20", "moon.svg").utf8_lossy()
-    expect boosted.size == usual.size
-    usual_lines = usual.lines()
-    for index, line in boosted.lines() {
-      if line.starts_with("<circle") {
-        expect line != usual_lines[index] and line.cut('#').0 == usual_lines[index].cut('#').0
-      } else {
-        expect line == usual_lines[index]
-      }
-    }
-  })
-}
-
-// The message names the option and its range, and has no other number.
-fn expect_bad_earthshine(arguments: Str) {
-  message = refusal_of(arguments)
-  expect message.contains("--earthshine") and message.contains("from 1 to 20")
-  expect not message.replace("from 1 to 20", "").bytes.any(byte => byte.is_digit())
-}
-
-test "--earthshine is from 1 to 20, and can't go with --no-earthshine" with scenarios {
-  command = each_command()
-  with_tool(() => {
-    expect_bad_earthshine("elongation 90 --earthshine 4x --out quarter.svg")
-    expect_bad_earthshine("elongation 90 --earthshine 0.9 --out dim.svg")
-    expect_bad_earthshine("elongation 150 --earthshine 20.1")
-    expect_bad_earthshine("elongation 150 --earthshine -inf")
-    expect_bad_earthshine("month 2027-03 --earthshine bright")
-    expect_refusal("month 2027-03 --earthshine 1 --no-earthshine --out march.ppm", "--earthshine")
-
-    for times in ["0", "-4", "0.99999999", "20.0000001", "nan", "inf", "1e999", "2,5", "4x", ""] {
-      expect_bad_earthshine("{command} --out moon.ppm --earthshine {times}".trim())
-    }
-
-    expect_refusal("--no-earthshine {command} --earthshine 4 --out moon.svg", "--earthshine")
-    expect saved_names().is_empty()
-  })
-}
-
-test "any value of --earthshine is taken if it's from 1 to 20, or else refused with that range" (
-  number: F64,
-  text: Text,
-) with scenarios {
-  times =
-    each("{number}", "{number % 25}", printable(text), "{number}{printable(text)}", "-x{number}")
-  arguments =
-    "elongation 90 --size 2 --out moon.svg --earthshine{each(" ", "=")}{shlex.quote(times)}"
-  with_tool(() => {
-    if times.to_float() is some(value) and 1 <= value <= 20 {
-      expect_lines(arguments, "elongation 90: First Quarter, 50.0% lit, 7.3 days old")
-    } else {
-      expect_bad_earthshine(arguments)
-    }
   })
 }
 
@@ -813,133 +661,5 @@ test "in a picture of a month, each lit side faces the sun" with scenarios {
   first = moment_of("2027-04-02T07:00:00Z")
   with_tool(() => {
     expect_moons_of("month 2027-04 --at 23:00-08:00", List.filled_by(30, day => first + 24h * day))
-  })
-}
-
-test "a picture replaces a longer file of its name" with scenarios {
-  name = each("moon.ppm", "moon.svg")
-  with_tool(() => {
-    fresh = picture("elongation 90 --size 2", name)
-    expect picture("month 2027-01 --size 10", name).size > fresh.size
-    expect picture("elongation 90 --size 2", name) == fresh
-  })
-}
-
-// Each sync takes a second here, so the signal comes at each stage of the save in turn.
-test "a save that's stopped leaves a whole picture, and no other file" with scenarios {
-  command = each("month", "calendar")
-  name = each("moon.ppm", "moon.svg")
-  signal = each(unix.SignalKind.int, :term, :hup)
-  delay = each(500ms, 1500ms)
-  with_tool(() => {
-    complete = picture("{command} 2027-01 --size 10", name)
-    earlier = picture("elongation 90 --size 2", name)
-    scenarios.set_disk_fault(:slow(1s))
-    tool = scenarios.start_command("{command} 2027-01 --size 10 --out {name}")
-    scenarios.wait(delay)
-    tool.signal(signal)
-
-    expect tool.wait_for_exit(10s) == Int(signal.exit_code())
-    expect tool.stdout() == ""
-    expect saved_names() == [name]
-    expect read_file_bytes(name) == earlier or read_file_bytes(name) == complete
-  })
-}
-
-test "a save that fails leaves the earlier picture, and no other file" with scenarios {
-  command = each("month", "calendar")
-  name = each("moon.ppm", "moon.svg")
-  fault = each(scenarios.DiskFault.full, :error)
-  with_tool(() => {
-    earlier = picture("elongation 90 --size 2", name)
-    scenarios.set_disk_fault(fault)
-    result = run_command("{command} 2027-01 --size 10 --out {name}")
-
-    expect result.exit_code == 1
-    expect result.stdout == ""
-    expect saved_names() == [name]
-    expect read_file_bytes(name) == earlier
-  })
-}
-
-type Tenths = Int where 0 <= it <= 30
-
-// A save that begins some time after the one before it, and may be killed some time after that.
-type PlannedSave { pause: Tenths, killed_after: Tenths? }
-type Plan = List<PlannedSave> where it.size <= 4
-
-// Other people's files, some of them named like unfinished ones.
-const bystanders = ["other.ppm", ".moon.ppm", "moon.svg~", ".other.ppm.0123456789abcdef.saving~"]
-
-// Each sync takes a second here, so the saves overlap, and are killed at each stage.
-test "however saves overlap and are killed, the rest succeed, and the next leaves just its picture" (
-  plan: Plan,
-) with scenarios {
-  name = each("moon.ppm", "moon.svg")
-  commands = List.filled_by(plan.size + 1, index => "elongation 90 --size {index + 2}")
-  with_tool(() => {
-    whole_pictures = commands.map(command => picture(command, name))
-    for other in bystanders { scenarios.write_file(other, other) }
-    scenarios.set_disk_fault(:slow(1s))
-
-    var survivors = List<scenarios.HostProcess>()
-    for index, planned in plan {
-      scenarios.wait(100ms * planned.pause)
-      tool = scenarios.start_command("{commands[index]} --out {name}")
-      if planned.killed_after is some(tenths) {
-        scenarios.wait(100ms * tenths)
-        tool.signal(:kill)
-      } else {
-        survivors.push(tool)
-      }
-
-      expect whole_pictures.any(whole => read_file_bytes(name) == whole)
-    }
-
-    for tool in survivors { expect tool.wait_for_exit(20s) == 0 }
-    expect whole_pictures.any(whole => read_file_bytes(name) == whole)
-
-    expect picture(commands[0], name) == whole_pictures[0]
-    expect Set.of(saved_names()) == Set.of(bystanders.map(other => "{other}") + ["{name}"])
-    for other in bystanders { expect read_file(other) == other }
-  })
-}
-
-test "a save says when it has waited long for its turn, and can be stopped meanwhile"
-    with scenarios {
-  with_tool(() => {
-    expected = picture("elongation 90 --size 2", "moon.ppm")
-    scenarios.set_disk_fault(:slow(10s))
-    running = scenarios.start_command("elongation 90 --size 2 --out moon.ppm")
-    scenarios.wait(1s)
-    waiting = scenarios.start_command("elongation 180 --size 2 --out moon.ppm")
-    scenarios.wait(4s)
-    expect waiting.stderr() == ""
-    scenarios.wait(2s)
-    waiting.signal(:int)
-
-    expect waiting.wait_for_exit(1s) == 130
-    expect waiting.stdout() == ""
-    expect waiting.stderr() == "moon: waiting for another save of moon.ppm\n"
-    expect running.wait_for_exit(20s) == 0
-    expect saved_names() == ["moon.ppm"]
-    expect read_file_bytes("moon.ppm") == expected
-  })
-}
-
-test "a save is all or nothing, through a kill, a power cut or a failing disk" with scenarios {
-  name = each("moon.ppm", "moon.svg")
-  with_tool(() => {
-    _ = picture("elongation 90 --size 2", name)
-    scenarios.check_all_or_nothing("elongation 180 --size 3 --out {name}")
-  })
-}
-
-test "two saves at once end as if one had come after the other" with scenarios {
-  with_tool(() => {
-    scenarios.check_concurrent(
-      "elongation 90 --size 2 --out moon.ppm",
-      "elongation 180 --size 3 --out moon.ppm",
-    )
   })
 }
