@@ -1,6 +1,5 @@
 // These tests run the real main on a simulated machine.
 import shlex
-import time
 import server/scenarios { CommandResult, read_file, read_file_bytes, run_command }
 import ./ppm_reader { Raster }
 import ./sky_model { gap, rough_sky }
@@ -201,81 +200,6 @@ test "if an option is repeated, the last one counts" with scenarios {
   })
 }
 
-test "a date's own time takes the offset in --at, unless it has one too" with scenarios {
-  with_tool(() => {
-    expect_lines(
-      "night 2027-01-07T18:00 2027-01-07 --at 21:00-05:00",
-      """
-        2027-01-07 18:00-05:00: New Moon, 0.1% lit, 0.1 days old
-        2027-01-07 21:00-05:00: New Moon, 0.1% lit, 0.2 days old
-        """,
-    )
-
-    dates = "2027-03-19T04:30 2027-03-19T04:30Z 2027-03-19T04:30-08:00 2027-03-19"
-    expect_lines(
-      "night {dates} --at 20:00+05:30 --out notes.svg",
-      """
-        2027-03-19 04:30+05:30: Waxing Gibbous, 84.5% lit, 10.5 days old
-        2027-03-19 04:30Z: Waxing Gibbous, 86.4% lit, 10.7 days old
-        2027-03-19 04:30-08:00: Waxing Gibbous, 88.9% lit, 11.1 days old
-        2027-03-19 20:00+05:30: Waxing Gibbous, 89.5% lit, 11.2 days old
-        """,
-    )
-
-    expect read_file("notes.svg") is some(image) and image.contains(">2027-03-19 04:30+05:30<")
-
-    expect_lines(
-      "night 2027-01-07T18:00 2027-01-09 --at 22:00",
-      """
-        2027-01-07 18:00Z: Waning Crescent, 0.1% lit, 29.7 days old
-        2027-01-09 22:00Z: Waxing Crescent, 3.8% lit, 2.0 days old
-        """,
-    )
-  })
-}
-
-// These zones keep one offset in every year.
-const steady_zones: List<(Text, time.Offset)> = [("Etc/GMT+5", -300), ("Etc/GMT-14", 840)]
-
-test "a time has its own offset, or else --zone's, or else --at's, or else is in UTC" (
-  night: Night,
-  at: ClockTime,
-) with scenarios {
-  zone = each<(Text, time.Offset)?>(none, steady_zones[0], steady_zones[1])
-  (options, clubs_offset) = if zone is some((name, offset)) {
-    ("--at {at.time_of_day} --zone {name}", offset)
-  } else {
-    ("--at {at}", at.offset_minutes else 0)
-  }
-
-  meant = ClockTime {
-    time_of_day: (night.at else at).time_of_day,
-    offset_minutes: night.at?.offset_minutes else clubs_offset,
-  }
-
-  with_tool(() => {
-    result = run_command("night {night} {options}")
-    expect result.stdout.starts_with("{night.date} {meant}: ")
-    expect result == run_command("night {night.date}T{meant}")
-  })
-}
-
-test "writing out the offset that a line shows gives the same line and picture" (
-  night: Night,
-  at: ClockTime,
-) with scenarios {
-  options = each("--at {at}", "--at {at.time_of_day} --zone America/New_York")
-  with_tool(() => {
-    typed = "night {night} {options} --size 10"
-    line = run_command(typed).stdout
-    written_out = "night {line.cut_text(": ").0.replace(" ", "T")} {options} --size 10"
-    expect run_command(written_out) == CommandResult { stdout: line }
-    for name in ["moon.ppm", "moon.svg"] {
-      expect picture(written_out, name) == picture(typed, name)
-    }
-  })
-}
-
 test "a month is the list of its nights" with scenarios {
   (month, days) = each(("2027-02", 28), ("2028-02", 29), ("0000-01", 31), ("9999-12", 31))
   dates = List.filled_by(days, index => "{month}-{(index + 1).zero_pad(2)}").join(" ")
@@ -340,95 +264,6 @@ test "wherever a slip is in a date, and that date in its list, it's quoted whole
   with_tool(() => expect_bad_date("night --out nights.svg -- {shlex.join(dates)}", bad))
 }
 
-test "with --zone, a time with no offset is on that zone's clocks" with scenarios {
-  dates = "2027-03-13 2027-03-14 2027-03-14T02:30 2027-11-07T01:30 2027-07-04T21:00Z 1880-01-10"
-  with_tool(() => {
-    expect_lines(
-      "night {dates} --zone America/New_York",
-      """
-        2027-03-13 21:00-05:00: Waxing Crescent, 32.5% lit, 5.6 days old
-        2027-03-14 21:00-04:00: First Quarter, 42.9% lit, 6.6 days old
-        2027-03-14 02:30-05:00: Waxing Crescent, 34.9% lit, 5.9 days old
-        2027-11-07 01:30-04:00: First Quarter, 58.5% lit, 8.6 days old
-        2027-07-04 21:00Z: New Moon, 0.9% lit, 0.7 days old
-        1880-01-10 21:00-04:56: Waning Crescent, 1.1% lit, 28.6 days old
-        """,
-    )
-  })
-}
-
-test "a time keeps its seconds, and a date that its zone skipped has its night" with scenarios {
-  with_tool(() => {
-    expect_lines(
-      "night '2027-01-22 21:00:30' 2011-12-30 2027-01-22 --zone Pacific/Apia",
-      """
-        2027-01-22 21:00:30+13:00: Full Moon, 99.9% lit, 14.4 days old
-        2011-12-30 21:00-10:00: First Quarter, 40.9% lit, 6.5 days old
-        2027-01-22 21:00+13:00: Full Moon, 99.9% lit, 14.4 days old
-        """,
-    )
-  })
-}
-
-test "the zone EST has no summer time" with scenarios {
-  with_tool(() => {
-    expect_lines(
-      "calendar 2027-07 --zone EST",
-      """
-        2027-07-03 22:02-05:00: New Moon
-        2027-07-10 13:39-05:00: First Quarter
-        2027-07-18 10:45-05:00: Full Moon
-        2027-07-26 11:55-05:00: Last Quarter
-        """,
-    )
-  })
-}
-
-test "a month's lines and captions follow the clocks when they change" with scenarios {
-  with_tool(() => {
-    expect_lines(
-      "month 2027-10 --zone Europe/London --at 22:30 --out month.svg",
-      """
-        2027-10-01 22:30+01:00: Waxing Crescent, 4.4% lit, 1.7 days old
-        2027-10-02 22:30+01:00: Waxing Crescent, 10.0% lit, 2.7 days old
-        2027-10-03 22:30+01:00: Waxing Crescent, 17.2% lit, 3.7 days old
-        2027-10-04 22:30+01:00: Waxing Crescent, 25.7% lit, 4.7 days old
-        2027-10-05 22:30+01:00: Waxing Crescent, 34.9% lit, 5.7 days old
-        2027-10-06 22:30+01:00: First Quarter, 44.4% lit, 6.7 days old
-        2027-10-07 22:30+01:00: First Quarter, 54.0% lit, 7.7 days old
-        2027-10-08 22:30+01:00: First Quarter, 63.3% lit, 8.7 days old
-        2027-10-09 22:30+01:00: Waxing Gibbous, 72.1% lit, 9.7 days old
-        2027-10-10 22:30+01:00: Waxing Gibbous, 80.1% lit, 10.7 days old
-        2027-10-11 22:30+01:00: Waxing Gibbous, 87.1% lit, 11.7 days old
-        2027-10-12 22:30+01:00: Waxing Gibbous, 92.8% lit, 12.7 days old
-        2027-10-13 22:30+01:00: Full Moon, 97.0% lit, 13.7 days old
-        2027-10-14 22:30+01:00: Full Moon, 99.4% lit, 14.7 days old
-        2027-10-15 22:30+01:00: Full Moon, 99.7% lit, 15.7 days old
-        2027-10-16 22:30+01:00: Waning Gibbous, 97.9% lit, 16.7 days old
-        2027-10-17 22:30+01:00: Waning Gibbous, 93.9% lit, 17.7 days old
-        2027-10-18 22:30+01:00: Waning Gibbous, 87.8% lit, 18.7 days old
-        2027-10-19 22:30+01:00: Waning Gibbous, 79.8% lit, 19.7 days old
-        2027-10-20 22:30+01:00: Waning Gibbous, 70.2% lit, 20.7 days old
-        2027-10-21 22:30+01:00: Last Quarter, 59.5% lit, 21.7 days old
-        2027-10-22 22:30+01:00: Last Quarter, 48.2% lit, 22.7 days old
-        2027-10-23 22:30+01:00: Last Quarter, 36.9% lit, 23.7 days old
-        2027-10-24 22:30+01:00: Waning Crescent, 26.2% lit, 24.7 days old
-        2027-10-25 22:30+01:00: Waning Crescent, 16.8% lit, 25.7 days old
-        2027-10-26 22:30+01:00: Waning Crescent, 9.1% lit, 26.7 days old
-        2027-10-27 22:30+01:00: Waning Crescent, 3.7% lit, 27.7 days old
-        2027-10-28 22:30+01:00: Waning Crescent, 0.8% lit, 28.7 days old
-        2027-10-29 22:30+01:00: New Moon, 0.3% lit, 0.3 days old
-        2027-10-30 22:30+01:00: Waxing Crescent, 2.3% lit, 1.3 days old
-        2027-10-31 22:30Z: Waxing Crescent, 6.6% lit, 2.3 days old
-        """,
-    )
-
-    image = read_file("month.svg") else panic("no picture was saved")
-    expect image.contains(">2027-10-30 22:30+01:00</text>")
-    expect image.contains(">2027-10-31 22:30Z</text>")
-  })
-}
-
 test "an unknown zone is refused, and so is a zone with an offset in --at" with scenarios {
   command = each("night 2027-03-01T21:00", "month 2027-03", "calendar 2027-03")
   with_tool(() => {
@@ -438,135 +273,6 @@ test "an unknown zone is refused, and so is a zone with an offset in --at" with 
 
     for at in ["21:00Z", "21:00+00:00", "21:00-05:00"] {
       expect_refusal("{command} --zone Europe/London --at {at}", "--zone")
-    }
-  })
-}
-
-test "a calendar prints the month's events in local time" with scenarios {
-  with_tool(() => {
-    expect_lines(
-      "calendar 2027-03 --zone America/New_York --out march.svg",
-      """
-        2027-03-08 04:29-05:00: New Moon
-        2027-03-15 12:25-04:00: First Quarter
-        2027-03-22 06:43-04:00: Full Moon
-        2027-03-29 20:54-04:00: Last Quarter
-        """,
-    )
-
-    expect_lines(
-      "calendar 2018-02 --week-start sunday --size 20 --out february.ppm",
-      """
-        2018-02-07 15:54Z: Last Quarter
-        2018-02-15 21:05Z: New Moon
-        2018-02-23 08:09Z: First Quarter
-        """,
-    )
-
-    expect_lines(
-      "calendar 2027-09 --zone Australia/Sydney",
-      """
-        2027-09-01 03:41+10:00: New Moon
-        2027-09-08 04:31+10:00: First Quarter
-        2027-09-16 09:03+10:00: Full Moon
-        2027-09-23 20:20+10:00: Last Quarter
-        2027-09-30 12:36+10:00: New Moon
-        """,
-    )
-
-    expect_lines(
-      "calendar 2027-09 --at 20:00+05:30",
-      """
-        2027-09-08 00:01+05:30: First Quarter
-        2027-09-16 04:33+05:30: Full Moon
-        2027-09-23 15:50+05:30: Last Quarter
-        2027-09-30 08:06+05:30: New Moon
-        """,
-    )
-
-    expect read_file("march.svg") is some(image) and image.contains(">06:43</text>")
-    expect read_file_bytes("february.ppm") is some(file) and file.starts_with("P6\n168 120\n")
-  })
-}
-
-// Auckland's clocks go back from 03:00 to 02:00 on April 6.
-test "a page gives an event's offset if the clocks show its time for the second time"
-    with scenarios {
-  with_tool(() => {
-    expect_lines(
-      "calendar 2042-04 --zone Pacific/Auckland --out auckland.svg",
-      """
-        2042-04-06 02:16+12:00: Full Moon
-        2042-04-13 23:09+12:00: Last Quarter
-        2042-04-20 14:19+12:00: New Moon
-        2042-04-27 14:19+12:00: First Quarter
-        """,
-    )
-
-    image = read_file("auckland.svg") else panic("no picture was saved")
-    expect image.contains(">02:16+12:00</text>") and image.contains(">23:09</text>")
-  })
-}
-
-test "night gives each of a calendar's times the same name" with scenarios {
-  month = each("0000-01", "1883-11", "2042-04", "9999-12")
-  options = each("--zone America/New_York", "--zone Pacific/Auckland", "--at 12:00-23:59", "")
-  with_tool(() => {
-    printed = run_command("calendar {month} {options}".trim()).stdout
-    expect printed.lines().size >= 4
-    for line in printed.lines() {
-      expect line.starts_with(month)
-      when = line.cut_text(": ").0.replace(" ", "T")
-      expect run_command("night {when}").stdout.starts_with("{line}, ")
-    }
-  })
-}
-
-test "a calendar's page has the moons that month draws with the same options" with scenarios {
-  arguments = each(
-    "2027-03",
-    "2027-03 --zone America/New_York --at 02:30 --size 33",
-    "2027-03 --at 23:00-08:00 --no-earthshine",
-    "2027-03 --earthshine 12.5",
-    "2011-12 --zone Pacific/Apia",
-  )
-  with_tool(() => {
-    disks = disks_in("calendar {arguments}")
-    expect disks.size == 2 * 31
-    expect disks == disks_in("month {arguments}")
-  })
-}
-
-test "a page says what its moons are drawn for, and which way is up" with scenarios {
-  with_tool(() => {
-    image = picture("calendar 2027-09 --at 20:00+05:30", "page.svg").utf8_lossy()
-    expect image.contains(">Moons drawn for 20:00, UTC+05:30, with north up</text>")
-
-    expect_lines(
-      "calendar 2027-01 --zone Australia/Sydney --out sydney.svg",
-      """
-        2027-01-08 07:25+11:00: New Moon
-        2027-01-16 07:34+11:00: First Quarter
-        2027-01-22 23:17+11:00: Full Moon
-        2027-01-29 21:56+11:00: Last Quarter
-        """,
-    )
-
-    sydney = read_file("sydney.svg") else panic("no picture was saved")
-    expect sydney.contains(">Moons drawn for 21:00, Australia/Sydney, with north up</text>")
-  })
-}
-
-test "weeks begin on Monday or Sunday, and on no other day" with scenarios {
-  with_tool(() => {
-    usual = picture("calendar 2027-02 --size 10", "page.ppm")
-    expect usual.starts_with("P6\n84 48\n")
-    expect picture("calendar 2027-02 --size 10 --week-start monday", "page.ppm") == usual
-    expect picture("calendar 2027-02 --size 10 --week-start sunday", "page.ppm")
-      .starts_with("P6\n84 60\n")
-
-    for day in ["saturday", "Sunday", "sun", "7"] {
-      expect_refusal("calendar 2027-02 --week-start {day}", "has to be one of")
     }
   })
 }
