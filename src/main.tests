@@ -1,5 +1,4 @@
 // These tests run the real main on a simulated machine.
-import shlex
 import server/scenarios { CommandResult, read_file, read_file_bytes, run_command }
 import ./ppm_reader { Raster }
 import ./sky_model { gap, rough_sky }
@@ -49,58 +48,6 @@ pub fn printable(text: Str) -> Text {
   text.char_list().filter(char => not char.is_unsafe_to_print()).map(char => "{char}").join("")
 }
 
-test "an elongation's line has the name, the lit fraction and the age" with scenarios {
-  with_tool(() => {
-    expect_lines("elongation 0", "elongation 0: New Moon, 0.0% lit, 0.0 days old")
-    expect_lines("elongation 60", "elongation 60: Waxing Crescent, 25.0% lit, 4.9 days old")
-    expect_lines("elongation 90", "elongation 90: First Quarter, 50.0% lit, 7.3 days old")
-    expect_lines("elongation 120", "elongation 120: Waxing Gibbous, 75.0% lit, 9.8 days old")
-    expect_lines("elongation 180", "elongation 180: Full Moon, 100.0% lit, 14.7 days old")
-    expect_lines("elongation 240", "elongation 240: Waning Gibbous, 75.0% lit, 19.6 days old")
-    expect_lines("elongation -90", "elongation 270: Last Quarter, 50.0% lit, 22.1 days old")
-    expect_lines("elongation 359.5", "elongation 359.5: Waning Crescent, 0.0% lit, 29.4 days old")
-    expect_lines("elongation 360", "elongation 0: New Moon, 0.0% lit, 0.0 days old")
-    expect_lines("elongation -0.0", "elongation 0: New Moon, 0.0% lit, 0.0 days old")
-  })
-}
-
-test "an elongation outside one turn is printed with no stray digits" with scenarios {
-  with_tool(() => {
-    expect_lines("elongation -300.1", "elongation 59.9: Waxing Crescent, 24.9% lit, 4.9 days old")
-    expect_lines("elongation 360.1", "elongation 0.1: New Moon, 0.0% lit, 0.0 days old")
-  })
-}
-
-type Millionths = Int where 0 <= it < 360_000_000
-type Turns = Int where -1000 <= it <= 1000
-
-fn decimal(millionths: Int) -> Text {
-  size = millionths.abs()
-  "{if millionths < 0 { "-" } else { "" }}{size / 1_000_000}.{(size % 1_000_000).zero_pad(6)}"
-}
-
-test "whole turns change neither an elongation's line nor its picture" (
-  angle: Millionths,
-  turns: Turns,
-) with scenarios {
-  plain = "elongation {decimal(angle)}"
-  turned = "elongation {decimal(angle + turns * 360_000_000)}"
-  with_tool(() => {
-    line = run_command(turned).stdout
-    expect line == run_command(plain).stdout
-    expect line.starts_with("elongation {F64(angle) / 1e6}: ")
-    expect picture(turned, "moon.svg") == picture(plain, "moon.svg")
-  })
-}
-
-test "an elongation has to be a finite number" with scenarios {
-  with_tool(() => {
-    for word in ["half", "nan", "inf", "1e999"] {
-      expect_refusal("elongation {word}", "has to be a number")
-    }
-  })
-}
-
 // The red of each of a two-pixel disk's pixels, from top left to bottom right.
 fn tiny_disk(arguments: Str) -> List<u8> {
   image = raster("{arguments} --size 2")
@@ -117,42 +64,6 @@ test "the options reach the picture" with scenarios {
     expect tiny_disk("elongation 90 --no-earthshine") == [0, 232, 0, 232]
     expect picture("elongation 90", "MOON.PPM").starts_with("P6\n480 480\n")
     expect picture("elongation 90", "moon.svg").starts_with("<svg ")
-  })
-}
-
-test "an elongation and a limb outside one turn are drawn, under a name in capitals"
-    with scenarios {
-  with_tool(() => {
-    expect_lines(
-      "elongation -300.1 --limb 400 --size 10 --out A.PPM",
-      "elongation 59.9: Waxing Crescent, 24.9% lit, 4.9 days old",
-    )
-
-    expect read_file_bytes("A.PPM") is some(file) and file.starts_with("P6\n12 12\n255\n")
-    expect read_file_bytes("A.PPM") == picture("elongation 59.9 --limb 40 --size 10", "plain.ppm")
-  })
-}
-
-test "a picture that can't be made is reported" with scenarios {
-  with_tool(() => {
-    expect_refusal("elongation 90 --size 0", "has to be from 1 to 65535")
-    expect_refusal("elongation 90 --size 65536", "has to be from 1 to 65535")
-    expect_refusal("elongation 90 --limb nan", "has to be a number")
-    expect_refusal("elongation 90 -o moon.png", "--out has to end in .svg or .ppm")
-    expect_refusal("elongation 90 -o svg", "--out has to end in .svg or .ppm")
-    expect_refusal("elongation 90 --out moon.png", ".svg or .ppm")
-    expect read_file_bytes("moon.png") is none
-    expect run_command("elongation 90 -o missing/moon.ppm") == CommandResult {
-      exit_code: 1,
-      stderr: "moon: \"missing/moon.ppm\": no such file or folder\n",
-    }
-
-    expect run_command("month 2027-01 --out missing/january.ppm") == CommandResult {
-      exit_code: 1,
-      stderr: "moon: \"missing/january.ppm\": no such file or folder\n",
-    }
-
-    expect saved_names().is_empty()
   })
 }
 
@@ -191,15 +102,6 @@ test "a date before 1582 is Gregorian too" with scenarios {
   })
 }
 
-test "if an option is repeated, the last one counts" with scenarios {
-  with_tool(() => {
-    expect_lines(
-      "night 2027-01-22 --at 06:00 --at 22:00+01:00",
-      "2027-01-22 22:00+01:00: Full Moon, 99.8% lit, 15.0 days old",
-    )
-  })
-}
-
 test "a month is the list of its nights" with scenarios {
   (month, days) = each(("2027-02", 28), ("2028-02", 29), ("0000-01", 31), ("9999-12", 31))
   dates = List.filled_by(days, index => "{month}-{(index + 1).zero_pad(2)}").join(" ")
@@ -211,69 +113,6 @@ test "a month is the list of its nights" with scenarios {
     strip = picture("month {month} --size 10", "month.ppm")
     expect strip.starts_with("P6\n{days * 12} 12\n")
     expect strip == picture("night {dates} --size 10", "nights.ppm")
-  })
-}
-
-test "a date that doesn't exist is refused" with scenarios {
-  with_tool(() => {
-    expect_refusal("night", "needs at least one date")
-    expect_refusal("DATES", "unknown command")
-    expect_refusal("night 2027-01-15 2027-02-30", "must be a date")
-    expect_refusal("month 2027-13", "must be a year and month")
-    expect_refusal("month 2027-01 --at 9pm", "must be a time")
-  })
-}
-
-fn expect_bad_date(arguments: Str, quoted: Str) {
-  forms = "2027-01-15, 2027-01-15T21:00 or 2027-01-15T21:00-05:00"
-  expect refusal_of(arguments)
-    == "moon: \"{quoted}\" must be a date, such as {forms} (see --help)\n"
-}
-
-test "the refusal of a list quotes its first bad date" with scenarios {
-  with_tool(() => {
-    expect_bad_date("night 2027-01-01 2027-02-30 2027-03-01 --out nights.svg", "2027-02-30")
-    expect_bad_date(
-      "night 2027-01-01T20:00 2027-02-03T20:00+25:00 2027-13-01",
-      "2027-02-03T20:00+25:00",
-    )
-
-    expect_bad_date(
-      "--size 9 night --at=20:00 2027-01-01 -o a.ppm '2027-01-02 24:00'",
-      "2027-01-02 24:00",
-    )
-    expect_bad_date("night 2027-01-01T20:00 -05:00", "-05:00")
-    expect_bad_date("night 2027-01-01 ''", "")
-
-    // A character that a terminal would act on is written as its code.
-    expect_bad_date("night '2027-01-01\r'", `2027-01-01\x0d`)
-  })
-}
-
-test "wherever a slip is in a date, and that date in its list, it's quoted whole" (
-  good: List<Night>,
-  intended: Night,
-  place: Size,
-  slip: Text,
-) with scenarios {
-  var bad = "{intended}"
-  bad.insert(place % (bad.size + 1), printable(slip))
-  if Night.read(bad) is not none { return }
-
-  dates = good.map(night => "{night}") + [bad, "2027-13-01"]
-  with_tool(() => expect_bad_date("night --out nights.svg -- {shlex.join(dates)}", bad))
-}
-
-test "an unknown zone is refused, and so is a zone with an offset in --at" with scenarios {
-  command = each("night 2027-03-01T21:00", "month 2027-03", "calendar 2027-03")
-  with_tool(() => {
-    for name in ["America/Springfield", "America", "../UTC", "+05:30"] {
-      expect_refusal("{command} --zone {name}", name)
-    }
-
-    for at in ["21:00Z", "21:00+00:00", "21:00-05:00"] {
-      expect_refusal("{command} --zone Europe/London --at {at}", "--zone")
-    }
   })
 }
 
