@@ -7,7 +7,7 @@ import tzdata
 import ./calendar { WeekStart }
 import ./clocks { LocalClock }
 import ./disk { Diameter }
-import ./light { Boost }
+import ./light { Boost, least_boost, most_boost }
 import ./nights { ClockTime, Night }
 
 // Prints the moon's phase name, lit fraction and age, and with --out draws it.
@@ -42,10 +42,14 @@ pub data Limb {
   limb: F64?,  // where the bright limb faces: 0 is up, 90 left, 180 down, 270 right
 }
 
+// The names that a refusal has for these two. cli makes the first from the label in `night`.
+const dates_name = "DATES"
+const earthshine_name = "--earthshine"
+
 Options is cli.Cli {
   out as "-o --out FILE",
   size as "--size PIXELS",
-  earthshine as "--earthshine TIMES",
+  earthshine as "{earthshine_name} TIMES",
   command as "COMMAND"
 }
 
@@ -54,22 +58,33 @@ Week is cli.Cli { week_start as "--week-start" }
 Limb is cli.Cli { limb as "--limb DEGREES" }
 
 pub fn read() -> Options {
-  cli.read<Options>("moon") catch e { fail reworded(e) }
+  cli.read<Options>("moon") catch e {
+    message = clearer_message(e) else fail e
+    fail cli.invalid("moon", unquoted_line(message))
+  }
 }
 
-// Rewords a refusal where cli's own message would leave a member guessing.
-fn reworded(take refusal: cli.Error) -> cli.Error {
+// Returns none unless cli's own message would leave a member guessing.
+fn clearer_message(refusal: cli.Error) -> Text? {
   name = refusal.name.unquoted()
-  if name == "DATES" and refusal.reason is :invalid and refusal.position is some(position) {
-    return cli.invalid("moon", unquoted_line("\"{Env.args()[position]}\" {Night.misfit}"))
-  }
+  if name == dates_name { return dates_message(refusal) }
+  if name == earthshine_name { return earthshine_message(refusal.reason) }
+  none
+}
 
-  if name == "--earthshine"
-      and refusal.reason is :bad_float | :missing_value | :value_starts_with_dash {
-    return cli.invalid("moon", "--earthshine needs a number from 1 to 20")
-  }
+// cli never quotes a value, so it wouldn't say which date of a list is wrong.
+fn dates_message(refusal: cli.Error) -> Text? {
+  if refusal.reason is not :invalid { return none }
 
-  refusal
+  "\"{Env.args()[try refusal.position]}\" {Night.misfit}"
+}
+
+// Boost gives its range for a number that's outside it. For anything else, cli wouldn't, and would
+// suggest numbers that are refused too.
+fn earthshine_message(reason: cli.StopReason) -> Text? {
+  if reason is not :bad_float | :missing_value | :value_starts_with_dash { return none }
+
+  "{earthshine_name} needs a number from {least_boost} to {most_boost}"
 }
 
 // The clock for times with no offset of their own. The zones are built into the program, so they're

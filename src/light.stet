@@ -20,8 +20,11 @@ const least_earthshine: F32 = 0.25
 // outshine the sunlit limb's. Red and green are further from the limb's.
 const most_earthshine: F32 = sunlight(0).b / earthlit_ground.b
 
-// How many times its usual light the earthshine has.
-pub type Boost = F64 where 1.0 <= it <= 20.0, "has to be from 1 to 20"
+pub const least_boost = 1.0
+pub const most_boost = 20.0
+
+// How many times its usual light the earthshine has. A message here can't name the constants.
+pub type Boost = F64 where least_boost <= it <= most_boost, "has to be from 1 to 20"
 
 pub type Share = F32 where 0.0 <= it <= 1.0
 
@@ -122,7 +125,7 @@ pub proof fn more_is_never_darker(strength: Share, less: Boost, more: Boost) {
 }
 
 proof fn product_keeps_order(factor: F32, less: F32, more: F32) {
-  require 0 <= factor <= 1, 0 <= less <= more <= 20
+  require 0 <= factor <= 1, 0 <= less <= more <= most_boost
 
   claim factor * less <= factor * more
 }

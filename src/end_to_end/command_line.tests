@@ -5,6 +5,28 @@ import server/scenarios { CommandResult, read_file_bytes, run_command }
 import /src/main { expect_lines, expect_refusal, printable, refusal_of, saved_names, with_tool }
 import /src/nights { Night }
 
+// cli makes this from the options' comments and types, so an edit to either can change it.
+test "--help lists the options and the four commands" with scenarios {
+  with_tool(() => {
+    expect_lines(
+      "--help",
+      """
+        usage: moon [options] COMMAND
+        Prints the moon's phase name, lit fraction and age, and with --out draws it.
+          -o, --out FILE      save a picture, as FILE.svg or FILE.ppm
+          --size PIXELS       a disk's diameter (by default 400 for one moon, 120 for several)
+          --earthshine TIMES  multiply the dark part's light by 1 (default) to 20, up to the lit limb's
+          --no-earthshine     leave the dark part black
+          night [DATES...]    each night, as 2027-01-15 or 2027-01-15T21:30-05:00
+          month MONTH         every night of a month, such as 2027-01
+          calendar MONTH      a month's events, and its page by weeks
+          elongation DEGREES  0 is new, 90 first quarter, 180 full, 270 last quarter
+          -h, --help
+        """,
+    )
+  })
+}
+
 test "if an option is repeated, the last one counts" with scenarios {
   with_tool(() => {
     expect_lines(

@@ -140,6 +140,18 @@ test "--earthshine is from 1 to 20, and can't go with --no-earthshine" with scen
   })
 }
 
+test "a refusal of --earthshine says whether its value isn't a number or is out of range"
+    with scenarios {
+  (options, message) = each(
+    ("--earthshine 21", "--earthshine: has to be from 1 to 20"),
+    ("--earthshine bright", "--earthshine needs a number from 1 to 20"),
+    ("--earthshine 2 --no-earthshine", "--earthshine can't go with --no-earthshine"),
+  )
+  with_tool(() => {
+    expect refusal_of("elongation 90 {options}") == "moon: {message} (see --help)\n"
+  })
+}
+
 test "any value of --earthshine is taken if it's from 1 to 20, or else refused with that range" (
   number: F64,
   text: Text,
