@@ -1,6 +1,6 @@
 // What a command has to show, and the lines and pictures that show it.
 import ./calendar { Page }
-import ./command_line { Options }
+import ./command_line { Format, Options }
 import ./events
 import ./phase { Degrees, Phase, within_turn }
 import ./ppm
@@ -59,10 +59,14 @@ pub fn Report.lines(self) -> List<Text> {
   }
 }
 
-pub fn Report.svg(self) -> Text {
-  match self {
-    :strip(strip) => svg.document(strip)
-    :page(page) => svg_page.document(page)
+// An SVG is small enough to make whole. A PPM can be gigabytes, so it's drawn as it's written.
+pub type Picture = svg(Text) | ppm(read Report)
+
+pub fn Report.picture(self, format: Format) -> Picture {
+  match (format, self) {
+    (:svg, :strip(strip)) => :svg(svg.document(strip))
+    (:svg, :page(page)) => :svg(svg_page.document(page))
+    (:ppm, _) => :ppm(self)
   }
 }
 

@@ -1,4 +1,7 @@
 import system { FakeDisk }
+import ./phase { Phase }
+import ./report { Report }
+import ./strip { Moon, Strip }
 
 with Fs, Disk, FileInfo, FileControl = FakeDisk.new()
 
@@ -7,7 +10,7 @@ test "a save through a link replaces its file, which keeps its mode" {
   io.save("pictures/moon.svg", "old")
   file_details.chmod("pictures/moon.svg", 0o640)
   file_details.make_symlink("pictures/moon.svg", "link.svg")
-  save("link.svg", "new")
+  save(:svg("new"), "link.svg")
 
   expect io.read_text("pictures/moon.svg") == "new"
   expect file_details.metadata("pictures/moon.svg", false) is some(file)
@@ -17,11 +20,16 @@ test "a save through a link replaces its file, which keeps its mode" {
 }
 
 test "where no turn can be had, the picture is still saved" {
+  moon = Moon { label: "", phase: Phase.from_elongation(90) }
+  report = Report.strip(Strip { moons: [moon], diameter: 2, earthshine: 1.0 })
+  var drawn = List<u8>()
+  report.write_ppm(piece => drawn.extend(piece))
+
   reason = each(system.FsError.denied, :not_file)
   Disk.draft_in_turn.answer_next(:failed(reason))
-  save("moon.svg", "one")
+  save(:svg("one"), "moon.svg")
   Disk.draft_in_turn.answer_next(:failed(reason))
-  save_with("moon.ppm", add => add("two"))
+  save(:ppm(report), "moon.ppm")
 
-  expect io.read_text("moon.svg") == "one" and io.read_text("moon.ppm") == "two"
+  expect io.read_text("moon.svg") == "one" and io.read("moon.ppm") == drawn
 }
