@@ -1,7 +1,7 @@
 // The club's own time: what its clocks show at a moment, and which moment a time on them means.
 import time { Date, Offset, TimeOfDay }
 import zone { Zone }
-import ./nights { ClockTime, offset_text }
+import ./times { ClockTime, offset_text, time_text }
 
 pub type LocalClock = fixed(Offset) | zoned(Zone)
 
@@ -20,7 +20,7 @@ pub data LocalTime { date: Date, time_of_day: TimeOfDay, offset_minutes: Offset 
 
 pub LocalTime is Shown {
   fn text(self) -> Text {
-    "{@date} {ClockTime { time_of_day: @time_of_day, offset_minutes: @offset_minutes }}"
+    "{@date} {time_text(@time_of_day)}{offset_text(@offset_minutes)}"
   }
 }
 

@@ -8,7 +8,8 @@ import ./calendar { WeekStart }
 import ./clocks { LocalClock }
 import ./disk { Diameter }
 import ./light { Boost, least_boost, most_boost }
-import ./nights { ClockTime, Night }
+import ./nights { Night }
+import ./times { ClockTime }
 
 // Prints the moon's phase name, lit fraction and age, and with --out draws it.
 pub data Options {

@@ -4,7 +4,7 @@ test "a night that's printed reads back the same" (night: Night) {
   expect Night.read("{night}") == night
 }
 
-test "a time is in UTC unless it has an offset" {
+test "on a clock set to UTC, a typed time is in UTC or at its own offset" {
   (text, utc) = each(
     ("2027-01-15T21:00", "2027-01-15T21:00:00Z"),
     ("2027-01-15 21:00", "2027-01-15T21:00:00Z"),

@@ -5,8 +5,8 @@ import ./almanac
 import ./clocks { LocalClock, LocalTime }
 import ./disk { Diameter }
 import ./light { Boost }
-import ./nights { ClockTime }
 import ./phase { Phase }
+import ./times { ClockTime }
 
 pub data Moon {
   label: Text,  // the time or the elongation that was asked for

@@ -3,8 +3,8 @@
 import markup
 import time
 import ./calendar { Page }
-import ./nights { ClockTime }
 import ./svg
+import ./times { time_text }
 
 // Lengths are in hundredths of the strip's square cell, so the page is alike at every size.
 const margin = 25
@@ -48,8 +48,7 @@ fn top_of(row: Int) -> Int { heading_height + row * (card_height + gutter) }
 
 fn heading(page: Page, pen: Pen) -> Html {
   title = "{time.month_names[page.month.month - 1]} {page.month.year.zero_pad(4)}"
-  drawn_for = ClockTime { time_of_day: page.drawn_for }
-  note = "Moons drawn for {drawn_for}, {page.clock}, with north up"
+  note = "Moons drawn for {time_text(page.drawn_for)}, {page.clock}, with north up"
   var lines: List<Html> = [
     pen.text(title, page_width / 2, 66, Font { size: 46, color: bright }),
     pen.text(note, page_width / 2, 98, Font { size: 15, color: dim }),

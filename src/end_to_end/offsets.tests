@@ -2,7 +2,8 @@
 import time
 import server/scenarios { CommandResult, read_file, run_command }
 import /src/main { expect_lines, picture, with_tool }
-import /src/nights { ClockTime, Night }
+import /src/nights { Night }
+import /src/times { ClockTime }
 
 test "a date's own time takes the offset in --at, unless it has one too" with scenarios {
   with_tool(() => {
