@@ -13,12 +13,16 @@ const gradient_steps = 24
 // A caption's height, as a share of a cell's width.
 const caption_share = 0.28
 
+pub const sky_color = color(light.sky)
+pub const bright_lettering = "#f0ede4"
+const caption_lettering = "#9aa3b5"
+
 pub fn document(strip: Strip) -> Text {
   height = (F64(strip.cell_size()) * (1 + caption_share)).ceil()
   var cells = List<Html>()
   for index, moon in strip.moons { cells.push(cell(strip, index, moon)) }
 
-  image(strip, F64(strip.width()), height, color(light.sky), "{cells}")
+  image(strip, F64(strip.width()), height, sky_color, "{cells}")
 }
 
 // A whole file, whose body may draw any of the strip's moons.
@@ -86,8 +90,8 @@ fn caption(moon: Moon, cell_size: F64) -> Html {
   // The lettering shrinks if an unusually long label wouldn't fit.
   font_size = cell_size / max(16, F64(moon.label.size) * 0.65)
   """
-    <g font-family="sans-serif" font-size="{number(font_size)}" text-anchor="middle" fill="#9aa3b5">
-    <text y="{number(cell_size * 0.55)}" font-size="{number(cell_size / 13)}" fill="#f0ede4">{moon.phase.name().title}</text>
+    <g font-family="sans-serif" font-size="{number(font_size)}" text-anchor="middle" fill="{caption_lettering}">
+    <text y="{number(cell_size * 0.55)}" font-size="{number(cell_size / 13)}" fill="{bright_lettering}">{moon.phase.name().title}</text>
     <text y="{number(cell_size * 0.64)}">{moon.label}</text>
     <text y="{number(cell_size * 0.72)}">{moon.phase.figures()}</text>
     </g>
