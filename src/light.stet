@@ -1,7 +1,8 @@
-// How bright each part of the disk is. Colors are in linear light until `srgb_bytes` converts them.
-import shading { Rgb, black, gray, mix, rgb }
+// How bright each part of the disk is. Colors are in linear light until srgb.stet converts them.
+import shading { Rgb, black, mix, rgb }
 import ./disk { Facing }
 import ./phase { Phase }
+import ./srgb
 
 pub const sky = black
 
@@ -75,7 +76,7 @@ pub fn night(moon: Phase, boost: Boost?) -> Rgb {
 
   // Nor is any of its bytes above any of a sunlit point's.
   claim every facing: Facing {
-    every dark in srgb_bytes(result), lit in srgb_bytes(sunlight(facing)) { dark <= lit }
+    every dark in srgb.bytes_of(result), lit in srgb.bytes_of(sunlight(facing)) { dark <= lit }
   }
 
   // Unless it's turned up, it's under a fifth as bright as any sunlit point.
@@ -90,7 +91,7 @@ pub fn night(moon: Phase, boost: Boost?) -> Rgb {
   // As a file holds them, its brightest byte is then under half of any sunlit point's darkest.
   claim if (boost else 1) == 1 {
     every facing: Facing {
-      every dark in srgb_bytes(result), lit in srgb_bytes(sunlight(facing)) { 2 * dark < lit }
+      every dark in srgb.bytes_of(result), lit in srgb.bytes_of(sunlight(facing)) { 2 * dark < lit }
     }
   }
 
@@ -98,7 +99,7 @@ pub fn night(moon: Phase, boost: Boost?) -> Rgb {
   claim if boost is not none { result.r > 0.004 and result.g > 0.004 and result.b > 0.004 }
 
   // In a file too, it's black just when it's turned off.
-  claim every byte in srgb_bytes(result) { (byte > 0) == (boost is not none) }
+  claim every byte in srgb.bytes_of(result) { (byte > 0) == (boost is not none) }
 
   earthshine(usual_strength(moon), boost else return black)
 }
@@ -109,7 +110,9 @@ pub proof fn more_is_never_darker(strength: Share, less: Boost, more: Boost) {
 
   spec dimmer = earthshine(strength, less)
   spec brighter = earthshine(strength, more)
-  claim every channel in 0..3 { srgb_bytes(dimmer)[channel] <= srgb_bytes(brighter)[channel] }
+  claim every channel in 0..3 {
+    srgb.bytes_of(dimmer)[channel] <= srgb.bytes_of(brighter)[channel]
+  }
 
   spec weaker = min(strength * F32(less), most_earthshine)
   spec stronger = min(strength * F32(more), most_earthshine)
@@ -119,52 +122,13 @@ pub proof fn more_is_never_darker(strength: Share, less: Boost, more: Boost) {
   product_keeps_order(earthlit_ground.r, weaker, stronger)
   product_keeps_order(earthlit_ground.g, weaker, stronger)
   product_keeps_order(earthlit_ground.b, weaker, stronger)
-  byte_keeps_order(dimmer.r, brighter.r)
-  byte_keeps_order(dimmer.g, brighter.g)
-  byte_keeps_order(dimmer.b, brighter.b)
+  srgb.byte_keeps_order(dimmer.r, brighter.r)
+  srgb.byte_keeps_order(dimmer.g, brighter.g)
+  srgb.byte_keeps_order(dimmer.b, brighter.b)
 }
 
 proof fn product_keeps_order(factor: F32, less: F32, more: F32) {
   require 0 <= factor <= 1, 0 <= less <= more <= most_boost
 
   claim factor * less <= factor * more
-}
-
-proof fn byte_keeps_order(less: F32, more: F32) {
-  require less <= more
-
-  claim srgb_byte(less) <= srgb_byte(more)
-}
-
-// Red, green and blue, as a picture file holds them.
-pub fn srgb_bytes(color: Rgb) -> [u8; 3] {
-  [srgb_byte(color.r), srgb_byte(color.g), srgb_byte(color.b)]
-}
-
-// This gives the same byte as `shading` does, but from a table, since the prover can follow a
-// search and can't follow the sRGB curve.
-fn srgb_byte(brightness: F32) -> u8 {
-  claim if brightness == 0 { result == 0 }
-  claim if brightness > 0.004 { result >= 13 }
-  claim if brightness < 0.05 { result <= 63 }
-  claim if brightness > 0.3 { result >= 149 }
-  claim if brightness < 0.316 { result <= 152 }
-  claim if brightness > 0.314 { result >= 152 }
-
-  u8(byte_thresholds.partition_point(threshold => threshold <= brightness))
-}
-
-// The least brightness for each byte from 1 to 255.
-const byte_thresholds: List<F32> = List.filled_by(255, index => least_brightness(index + 1))
-
-// Searches the floats from 0 to 1 by their bits, which are in the same order as their values.
-fn least_brightness(byte: Int) -> F32 {
-  var low = F32(0).bits(), high = F32(1).bits()
-  while high - low > 1 {
-    middle = (low + high) / 2
-    [red, _, _, _] = gray(F32.from_bits(middle)).opaque().to_packed().le_bytes()
-    if red < byte { low = middle } else { high = middle }
-  }
-
-  F32.from_bits(high)
 }

@@ -4,9 +4,10 @@ import ./disk { Disk }
 import ./grid { Grid }
 import ./light
 import ./phase { Phase }
+import ./srgb
 import ./strip { Strip }
 
-const sky = light.srgb_bytes(light.sky)
+const sky = srgb.bytes_of(light.sky)
 
 pub fn write<E>(strip: Strip, add: fn([u8]) fails E) {
   write_grid(strip, Grid.single_row(strip.moons.size), add)
@@ -39,9 +40,9 @@ type Cell { disk: Disk, night: [u8; 3] }
 
 fn Cell.new(strip: Strip, moon: Phase) -> Cell {
   claim identical(result.disk, Disk.new(moon))
-  claim result.night == light.srgb_bytes(light.night(moon, strip.earthshine))
+  claim result.night == srgb.bytes_of(light.night(moon, strip.earthshine))
 
-  Cell { disk: Disk.new(moon), night: light.srgb_bytes(light.night(moon, strip.earthshine)) }
+  Cell { disk: Disk.new(moon), night: srgb.bytes_of(light.night(moon, strip.earthshine)) }
 }
 
 // This is inline for speed, since it runs for every pixel.
@@ -51,13 +52,13 @@ inline fn Cell.color_at(self, strip: Strip, column: Int, row: Int) -> [u8; 3] {
   claim match @disk.surface_at_pixel(strip.diameter, column - margin, row - margin) {
     :sky => result == [0, 0, 0]
     :night => result == @night
-    :day(facing) => result == light.srgb_bytes(light.sunlight(facing))
+    :day(facing) => result == srgb.bytes_of(light.sunlight(facing))
   }
 
   match @disk.surface_at_pixel(strip.diameter, column - strip.margin(), row - strip.margin()) {
     :sky => sky
     :night => @night
-    :day(facing) => light.srgb_bytes(light.sunlight(facing))
+    :day(facing) => srgb.bytes_of(light.sunlight(facing))
   }
 }
 

@@ -6,6 +6,7 @@ import shading { Rgb }
 import ./disk { Disk }
 import ./light
 import ./phase { Phase }
+import ./srgb
 import ./strip { Moon, Strip }
 
 const gradient_steps = 24
@@ -98,6 +99,6 @@ fn caption(moon: Moon, cell_size: F64) -> Html {
     """
 }
 
-fn color(linear: Rgb) -> Text { "#{codec.hex(light.srgb_bytes(linear))}" }
+fn color(linear: Rgb) -> Text { "#{codec.hex(srgb.bytes_of(linear))}" }
 
 fn number(value: F64) -> Text { value.round_to(6).without_exponent() }
