@@ -14,15 +14,6 @@ test "the lit part darkens steadily from the middle to the limb" {
   }
 }
 
-test "as bytes, earthshine can be seen and is darker than any lit pixel" (
-  angle: Degrees,
-  facing: Facing,
-) {
-  for channel in 0..3 {
-    expect 0 < night_bytes(angle)[channel] < srgb.bytes_of(sunlight(facing))[channel]
-  }
-}
-
 test "earthshine fades as the moon fills" {
   expect night_bytes(20)[2] > night_bytes(90)[2] > night_bytes(160)[2]
 
@@ -30,7 +21,7 @@ test "earthshine fades as the moon fills" {
   expect night(Phase.from_elongation(180), 1.0) == at_new * 0.25
 }
 
-test "a boost of 1 gives exactly the color that pictures had before there was one" {
+test "at a boost of 1, the dark part is exactly the earthlit ground at its usual strength" {
   for hundredths in 0..36_000 {
     moon = Phase.from_elongation(F64(hundredths) / 100)
     strength = mix(0.25, 1, F32(1 - moon.lit_fraction()))

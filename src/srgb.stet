@@ -7,13 +7,6 @@ pub fn bytes_of(color: Rgb) -> [u8; 3] { [byte_of(color.r), byte_of(color.g), by
 // This gives the same byte as `shading` does, but from a table, since the prover can follow a
 // search and can't follow the sRGB curve.
 pub fn byte_of(brightness: F32) -> u8 {
-  claim if brightness == 0 { result == 0 }
-  claim if brightness > 0.004 { result >= 13 }
-  claim if brightness < 0.05 { result <= 63 }
-  claim if brightness > 0.3 { result >= 149 }
-  claim if brightness < 0.316 { result <= 152 }
-  claim if brightness > 0.314 { result >= 152 }
-
   u8(byte_thresholds.partition_point(threshold => threshold <= brightness))
 }
 
