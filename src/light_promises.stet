@@ -49,6 +49,7 @@ pub proof fn only_no_earthshine_is_black(moon: Phase, boost: Boost?) {
     every byte in srgb.bytes_of(dark) { (byte > 0) == (boost is not none) }
   }
 
+  // The faintest earthshine is still well above the light of the byte 1.
   bound_night(moon, boost)
   bound_bytes(night(moon, boost))
 }
@@ -137,6 +138,7 @@ proof fn bound_night(moon: Phase, boost: Boost?) {
       and (if (boost else 1) == 1 { is_below(dark, over_usual_earthshine) })
   }
 
+  // Even a full moon has some earthshine.
   bound_strength(moon)
   if boost is some(times) { bound_earthshine(usual_strength(moon), times) }
 }
