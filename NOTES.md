@@ -23,16 +23,14 @@
     program has no access to the rest of the folder.
 
 ## Other rules
-- The phase angle is 0° at new moon and 180° at full. A given elongation is taken as this angle. For a
-  date it comes from the Sun–Moon–Earth triangle, so that the fraction agrees with an almanac's.
+- A given elongation is taken as the phase angle. A date's phase angle comes from the Sun–Moon–Earth
+  triangle, so that the fraction agrees with an almanac's.
 - A date's age is the real time since the last new moon. An elongation's age is that of a moon moving
   at its mean speed. Both are rounded down to a tenth of a day, so the age shown always fits the name.
-- The quarters and the full moon each have three days, because the age at which they happen varies.
-  So a quarter can be from about 25% to 75% lit, and a Full Moon as little as 92%.
-- The view is from the Earth's center, with celestial north up. It isn't turned to an observer's
-  horizon, and shows no surface markings or eclipses.
-- Dates are Gregorian, from year 0 to 9999. An offset in `--at` holds for the whole month. With
-  `--zone`, each night and each event has the offset in force then.
+- A quarter can be from about 25% to 75% lit, and a Full Moon as little as 92%. Each of those names has
+  three days, because the age at which its event happens varies.
+- The view is from the Earth's center, and its north is celestial north. It shows no surface markings
+  or eclipses.
 - A time that a zone's clocks skip or repeat takes the offset from before the change. So a date that
   was skipped altogether still has its night, and its cell on a page.
 - An old offset with seconds is cut to whole minutes, toward zero, before it's used, even to decide
@@ -41,25 +39,11 @@
   It's given as the first whole minute at or after that, and belongs to that minute's local date.
 - On a page, only a day with an event has a phase name. The event's time has no offset there, unless
   the clocks are showing that time for the second time, when it would be read as the first.
-- No lettering on a page is smaller than an eightieth of its width, overlaps anything or leaves its
-  cell.
 - An angle outside 0° to 360° means the same direction, so an elongation of -90 is 270. It's then
   rounded to nine decimal places.
-- If an option is repeated, the last one counts.
 - A list with a bad date is refused, and the message quotes the first one as it was typed. A control
   character in it is shown by its code, such as `\x0d`.
 - Any refusal of an `--earthshine` value names the option, says "from 1 to 20" and suggests no other.
-- Nights are printed and drawn in the order given, repeats included.
 - A PPM's edges aren't smoothed, so that each pixel is plainly lit or unlit.
 - An SVG's dark part is a whole circle under the lit part. So in a viewer that smooths edges,
   `--earthshine` also lightens the pixels that the lit limb only partly covers.
-- Earthshine is strongest at new moon, and fades to a quarter of that at full. `--earthshine`
-  multiplies that light, up to a ceiling that keeps its tint. Moons at the ceiling have the same dark
-  part, so the fading only shows below it.
-- The ceiling is where red, green or blue would pass that of the sunlit limb, which is the darkest that
-  a lit pixel can be. It's the same for every size and format, even if a moon has no lit pixel.
-- The picture replaces any file of its name. If it can't be saved, no lines are printed.
-- A save that fails, or is stopped by Ctrl-C, SIGTERM or SIGHUP, leaves no unfinished file. A hidden
-  one can be left by a forced kill, a second Ctrl-C, or a disk that's still busy 5 seconds after the
-  signal. The next save of that name removes it, apart from the cases in README.md.
-- Saves that are waiting for the same name go in no set order, and the last to finish is the one kept.
