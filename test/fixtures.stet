@@ -13,5 +13,7 @@ pub fn moment_of(text: Str) -> Moment { time.parse(text) else panic("the time is
 pub fn month_of(text: Str) -> YearMonth { YearMonth.parse(text) else panic("the month is valid") }
 
 pub fn clock_of(zone_name: Str) -> LocalClock {
+  require tzdata.load(zone_name) is not none
+
   :zoned(tzdata.load(zone_name) else panic("the zone exists"))
 }
